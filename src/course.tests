@@ -1,0 +1,71 @@
+data Move { seconds: u8, east: i8, north: i8 }
+
+fn course_of(moves: [Move]) -> List<Waypoint> {
+  var last = Waypoint { time: 0.0, x: 0.0, y: 0.0 }
+  var waypoints: List<Waypoint> = [last]
+  for move in moves {
+    last = Waypoint {
+      time: last.time + 1.0 + F64(move.seconds),
+      x: last.x + F64(move.east),
+      y: last.y + F64(move.north),
+    }
+
+    waypoints.push(last)
+  }
+
+  waypoints
+}
+
+fn Leg.place_after(self, tenths: Int) -> Point {
+  @place_at(@from.time + @duration() * F64(tenths) / 10.0)
+}
+
+test "a boat is at each waypoint at its time" (moves: List<Move>) {
+  waypoints = course_of(moves)
+  expect legs(waypoints).size == moves.size
+  for index, leg in legs(waypoints) {
+    for waypoint in waypoints[index..index + 2] {
+      expect leg.place_at(waypoint.time) == waypoint.place()
+    }
+  }
+}
+
+test "later waypoints don't bend earlier legs" (moves: List<Move>, later: List<Move>) {
+  expect legs(course_of(moves + later))[..moves.size] == legs(course_of(moves))
+}
+
+test "the bow is never faster than the leg's bound" (moves: List<Move>) {
+  for leg in legs(course_of(moves)) {
+    for tenth in 0..10 {
+      distance = (leg.place_after(tenth + 1) - leg.place_after(tenth)).length()
+      expect distance <= leg.length_bound() / 10.0 + 1e-9
+    }
+  }
+}
+
+test "waypoints on a circle give a circle, and the boat then runs straight" {
+  var waypoints = List.filled_by(7, index => {
+    angle = (30.0 * F64(index)).to_radians()
+    Waypoint { time: 10.0 * F64(index), x: 100.0 * angle.cos(), y: 100.0 * angle.sin() }
+  })
+
+  waypoints.push(Waypoint { time: 160.0, x: -100.0, y: -500.0 })
+  all = legs(waypoints)
+  for tenth in 0..10 {
+    // It takes two legs to learn of the turn.
+    for leg in all[2..6] { expect leg.place_after(tenth).length().is_near(100.0, 0.1) }
+    expect all[6].place_after(tenth).x.is_near(-100.0, 1e-6)
+  }
+}
+
+test "a boat that waits stays put, and one that reverses doesn't overshoot" {
+  all = legs(course_of([
+    Move { seconds: 9, east: 50, north: 0 },
+    Move { seconds: 9, east: -50, north: 0 },
+    Move { seconds: 9, east: 0, north: 0 },
+  ]))
+  for tenth in 0..10 {
+    expect all[1].place_after(tenth).x <= 50.0
+    expect all[2].place_after(tenth) == vec2(0.0, 0.0)
+  }
+}
