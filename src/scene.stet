@@ -1,0 +1,53 @@
+// What the illustrator writes in a scene file. The types refuse anything that can't be drawn.
+import json { Json }
+import vectors { vec2 }
+import ./course { Coordinate, Point, Seconds, Waypoint }
+
+pub type Name = Text where is_name(it), "must be a line of text that isn't blank"
+pub type BoatLength = F64 where 0.1 <= it <= 1000.0, "must be 0.1 to 1000 meters"
+pub type Azimuth = F64 where 0.0 <= it <= 360.0, "must be 0 to 360 degrees"
+pub type Elevation = F64 where 0.0 < it <= 90.0, "must be above 0 and at most 90 degrees"
+pub type ViewWidth = F64 where 0.1 <= it <= 1e8, "must be 0.1 meters to 100,000 km"
+
+pub type Course = List<Waypoint>
+  where it.size >= 2 and times_rise(it), "needs two or more waypoints, each later than the last"
+
+pub type Fleet = List<Boat> where names_differ(it), "must each have a different name"
+
+pub data Boat is Json { name: Name, length: BoatLength, course: Course }
+pub data Mooring is Json { name: Name, x: Coordinate, y: Coordinate }
+
+// The azimuth is the compass bearing toward the sun, and the elevation is above the horizon.
+pub data Sun is Json { azimuth: Azimuth, elevation: Elevation = 35.0 }
+
+// The middle of the picture, and how many meters it shows from west to east.
+pub data View is Json { x: Coordinate, y: Coordinate, width: ViewWidth }
+
+pub data Scene is Json { sun: Sun, boats: Fleet, moorings: List<Mooring> = [], view: View? }
+
+fn is_name(text: Str) -> Bool {
+  not text.is_blank() and text.char_list().all(c => c >= ' ' and not c.is_unsafe_to_print())
+}
+
+fn times_rise(waypoints: [Waypoint]) -> Bool {
+  every index in 1..waypoints.size { waypoints[index - 1].time < waypoints[index].time }
+}
+
+fn names_differ(boats: [Boat]) -> Bool {
+  every later in 0..boats.size {
+    every earlier in 0..later { boats[earlier].name != boats[later].name }
+  }
+}
+
+pub fn Mooring.place(self) -> Point { vec2(@x, @y) }
+
+// A misspelled field is an error, so that it can't be ignored without a word.
+pub fn parse(source: [u8]) -> Scene { json.decode_strict<Scene>(source, accepts_non_finite: false) }
+
+// Returns when the last boat reaches the end of its course, or 0 if there are no boats.
+pub fn Scene.end_time(self) -> Seconds {
+  ends = @boats.map(boat => boat.course[boat.course.size - 1].time)
+
+  // Adding 0 turns -0 into 0. The two tie, so the boats' order would otherwise choose between them.
+  (ends.max() else 0.0) + 0.0
+}

@@ -1,0 +1,41 @@
+const sample = """
+  \{"sun": \{"azimuth": 300}, "view": \{"x": 0, "y": 0, "width": 200},
+   "moorings": [\{"name": "Dock", "x": 5, "y": -20.5}],
+   "boats": [
+     \{"name": "Belle", "length": 30,
+      "course": [\{"time": 0, "x": 0, "y": 0}, \{"time": 50, "x": 200, "y": 0}]},
+     \{"name": "Dart", "length": 8,
+      "course": [\{"time": 5, "x": 0, "y": 9}, \{"time": 20, "x": 60, "y": 9}]}]}
+  """
+
+fn problem_after(from: Str, to: Str) -> Text {
+  _ = parse(sample.replace(from, to)) catch e { return "{e.path}: {e.reason}" }
+  "accepted"
+}
+
+test "a scene is read" {
+  scene = parse(sample)
+  expect scene.sun == Sun { azimuth: 300.0, elevation: 35.0 }
+  expect scene.boats.map(boat => boat.length) == [30.0, 8.0]
+  expect scene.moorings == [Mooring { name: "Dock", x: 5.0, y: -20.5 }]
+  expect scene.end_time() == 50.0
+}
+
+test "a river may be empty" {
+  expect parse(`{"sun": {"azimuth": 0}, "boats": []}`).end_time() == 0.0
+}
+
+test "each mistake is pointed out" {
+  unordered = "boats[1].course: needs two or more waypoints, each later than the last"
+  expect problem_after(`"time": 20`, `"time": 5`) == unordered
+  expect problem_after(`"time": 20`, `"time": 4`) == unordered
+  expect problem_after(`, {"time": 20, "x": 60, "y": 9}`, "") == unordered
+  expect problem_after("Dart", "Belle") == "boats: must each have a different name"
+  expect problem_after(`"length": 8`, `"length": 0`)
+    == "boats[1].length: must be 0.1 to 1000 meters"
+  expect problem_after("300", "361") == "sun.azimuth: must be 0 to 360 degrees"
+  expect problem_after("-20.5", "1e9") == "moorings[0].y: must be within 100,000 km of 0"
+  expect problem_after("Dock", each(" ", `a\nb`, `a\u001b`))
+    == "moorings[0].name: must be a line of text that isn't blank"
+  expect problem_after("moorings", "mooring").starts_with("mooring: ")
+}
