@@ -1,0 +1,76 @@
+import ./helpers { boat, plain_level }
+
+// A 30 m boat that has run east at 5 m/s, and whose bow is at the origin at time 0.
+fn steady_wake() -> Wake { shed(boat("a", 30.0, [(-180, -900, 0), (0, 0, 0)]), 0.0) }
+
+fn turning_boat() -> Boat {
+  boat("a", 20.0, [(0, 0, 0), (10, 40, 0), (20, 70, 25), (30, 70, 25), (40, 70, 65)])
+}
+
+// Returns the largest level along one wavelength, at this distance astern and angle off the track.
+fn largest_level(wake: Wake, astern: F64, degrees: F64) -> F64 {
+  levels = List.filled_by(16, step => {
+    place = vec2(-astern - F64(step), astern * degrees.to_radians().tan())
+    plain_level(wake, place, 0.0).abs()
+  })
+
+  levels.max() else 0.0
+}
+
+test "the waves astern keep pace with the boat, so they're 2π v² / g long" {
+  wake = steady_wake()
+  levels = List.filled_by(400, step => plain_level(wake, vec2(-60.0 - F64(step) / 4.0, 0.0), 0.0))
+  var crossings = List<F64>()
+  for step in 1..levels.size {
+    if levels[step - 1] < 0.0 and levels[step] >= 0.0 { crossings.push(F64(step) / 4.0) }
+  }
+
+  expect ((crossings[5] - crossings[0]) / 5.0).is_near(tau * 5.0 * 5.0 / 9.81, 0.15)
+}
+
+test "a straight wake is highest just inside Kelvin's angle of 19.5 degrees, and calm outside it" {
+  wake = steady_wake()
+  highest = List.filled_by(30, n => F64(n)).max_by(degrees => largest_level(wake, 200.0, degrees))
+  expect highest is some(degrees) and 14.0 <= degrees <= 19.5
+  expect largest_level(wake, 200.0, each(26.0, 40.0, 70.0))
+    < largest_level(wake, 200.0, 17.0) / 20.0
+}
+
+test "the water ahead of a boat is calm" {
+  expect plain_level(steady_wake(), vec2(each(30.0, 60.0, 200.0), each(0.0, 30.0)), 0.0).abs()
+    < 0.005
+}
+
+test "a wake so far is the start of the whole wake" (tenths: u16) {
+  now = F64(tenths % 450) / 10.0
+  so_far = shed(turning_boat(), now).trains
+  whole = shed(turning_boat(), 100.0).trains
+  expect so_far == whole[..so_far.size]
+  expect so_far.all(train => train.born <= now)
+  expect whole[so_far.size..].all(train => train.born > now - 0.2)
+}
+
+test "the bow is at each waypoint at its time, and stays at the last" {
+  for waypoint in turning_boat().course {
+    expect shed(turning_boat(), waypoint.time).hull.bow == waypoint.place()
+  }
+
+  expect shed(turning_boat(), 999.0).hull.bow == vec2(70.0, 65.0)
+}
+
+test "a boat that waits sheds nothing, and keeps its heading" {
+  expect shed(turning_boat(), 29.0) == shed(turning_boat(), 20.0)
+  expect shed(boat("a", 5.0, [(0, 3, 3), (1_000_000_000, 3, 3)]), 1e9).trains.is_empty()
+}
+
+test "a boat that doubles back goes astern, and its stern heaps up the water" {
+  wake = shed(boat("a", 20.0, [(0, 0, 0), (10, 30, 0), (20, 0, 0)]), 20.0)
+  expect wake.hull.heading == vec2(1.0, 0.0)
+  expect wake.trains.last() is some(at_stern) and at_stern.volume > 0.0
+}
+
+test "only trains within their lifetime are live" {
+  wake = steady_wake()
+  expect wake.live_trains(50.0)
+    == wake.trains.filter(train => train.born > 50.0 - wake.band.lifetime)
+}
