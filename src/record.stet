@@ -1,0 +1,95 @@
+// What a gauge at one place would have recorded of one boat's waves.
+import ./course { Point }
+import ./wake { Wake }
+import ./waves { Band }
+
+// The waves that matter are several times slower than the shortest, so their crests are missed by
+// a few percent at most.
+const samples_per_shortest_period = 6.0
+
+// Evenly spaced levels of the water, in meters.
+pub data Spell { start: F64, interval: F64, levels: List<F32> }
+
+// The water is flat between spells, so a long wait takes no room.
+pub data Record { spells: List<Spell> }
+
+pub fn Spell.time_of(self, sample: Int) -> F64 { @start + F64(sample) * @interval }
+
+// Returns how many samples are taken up to this time, which isn't before the start.
+fn Spell.count_by(self, time: F64) -> Int {
+  ((time - @start) / @interval + 1.0).to_int() else panic("a scene's times are finite")
+}
+
+simd fn add_train(
+  edit levels: [F32],
+  band: Band,
+  volume: F64,
+  distance_squared: F32,
+  first_age: F32,
+  interval: F32,
+) {
+  for sample in 0..i32(levels.size) {
+    rings = band.rings(volume, first_age + F32(sample) * interval)
+    levels[Int(sample)] += rings.wave_at(distance_squared).level()
+  }
+}
+
+// Records from the boat's first wave up to `now`.
+pub fn measure(wake: Wake, place: Point, now: F64) -> Record {
+  band = wake.band
+  interval = band.shortest_period() / samples_per_shortest_period
+  var spells = List<Spell>()
+  for train in wake.trains {
+    // A train only matters from when its longest waves arrive until its shortest have passed.
+    distance_squared = (place - train.origin).length_squared()
+    distance = (distance_squared + band.core * band.core).sqrt()
+    arrives = distance / band.fastest()
+    leaves = min(distance / band.slowest(), band.lifetime)
+    if arrives >= leaves or train.born > now { continue }
+
+    if not (spells.last() is some(last) and train.born <= last.time_of(last.levels.size)) {
+      spells.push(Spell { start: train.born, interval, levels: [] })
+    }
+
+    edit spell = spells[spells.size - 1]
+    first = spell.count_by(min(train.born + arrives, now))
+    end = spell.count_by(min(train.born + leaves, now))
+    if end > spell.levels.size { spell.levels.grow_to(end, 0.0) }
+    first_age = F32(spell.time_of(first) - train.born)
+    add_train(
+      edit spell.levels[first..end],
+      band,
+      train.volume,
+      F32(distance_squared),
+      first_age,
+      F32(interval),
+    )
+  }
+
+  Record { spells }
+}
+
+// The highest and lowest levels, counting still water, and when the highest came.
+pub data Extremes { crest: F32 = 0.0, trough: F32 = 0.0, crest_time: F64 = 0.0 }
+
+pub fn Record.extremes(self) -> Extremes {
+  var found = Extremes { crest_time: @spells.first()?.start else 0.0 }
+  for spell in @spells {
+    for sample, level in spell.levels {
+      if level < found.trough { found.trough = level }
+      if level > found.crest {
+        found.crest = level
+        found.crest_time = spell.time_of(sample)
+      }
+    }
+  }
+
+  found
+}
+
+// The wave height, from the highest crest to the lowest trough, to the nearest millimeter.
+pub fn Extremes.height_mm(self) -> Size {
+  millimeters = (F64(@crest - @trough) * 1000.0).round()
+  Size.of(millimeters.to_int() else panic("levels are finite"))
+    else panic("a crest is above a trough")
+}

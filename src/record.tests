@@ -1,0 +1,54 @@
+import vectors { vec2 }
+import ./helpers { boat, plain_level }
+import ./wake { shed }
+
+fn passing(length: F64, now: F64) -> Wake {
+  shed(boat("a", length, [(0, 0, 0), (40, 200, 0)]), now)
+}
+
+fn height_at(length: F64, y: F64, now: F64) -> Int {
+  measure(passing(length, now), vec2(100.0, y), now).extremes().height_mm()
+}
+
+test "a record agrees with the plain sum of every train" (x: u8, y: i8, now: u8) {
+  wake = passing(30.0, F64(now))
+  place = vec2(F64(x), F64(y))
+  for spell in measure(wake, place, F64(now)).spells {
+    expect spell.time_of(spell.levels.size - 1) <= F64(now) + 1e-9
+    for sample in 0..spell.levels.size by 7 {
+      expected = plain_level(wake, place, spell.time_of(sample))
+      expect F64(spell.levels[sample]).is_near(expected, 1e-4)
+    }
+  }
+}
+
+test "the height is close to one from much finer samples" {
+  wake = passing(30.0, 70.0)
+  y = each(10.0, 40.0)
+  levels = List.filled_by(3500, step => plain_level(wake, vec2(100.0, y), F64(step) / 50.0))
+  expected = ((levels.max() else 0.0) - (levels.min() else 0.0)) * 1000.0
+  expect F64(height_at(30.0, y, 70.0)).is_near(expected, expected * 0.03)
+}
+
+test "waves are lower from a smaller boat and farther away, and absent before they arrive" {
+  expect 200 < height_at(30.0, 40.0, 100.0) < 400
+  expect height_at(6.0, 40.0, 100.0) < height_at(30.0, 40.0, 100.0)
+  expect height_at(30.0, 120.0, 100.0) < height_at(30.0, 40.0, 100.0)
+  expect height_at(30.0, 40.0, 2.0) == 0
+  expect height_at(30.0, 5000.0, 1000.0) == 0
+}
+
+test "a second pass after a wait of years is recorded, and the wait isn't" {
+  later = 1_000_000_000
+  ferry = boat("a", 30.0, [(0, 0, 0), (30, 60, 0), (later, 60, 0), (later + 20, 160, 0)])
+  record = measure(shed(ferry, 2e9), vec2(100.0, 20.0), 2e9)
+  expect record.spells.size == 2
+  expect record.extremes().crest_time > F64(later)
+}
+
+test "the height runs from the highest crest to the lowest trough" {
+  first = Spell { start: 10.0, interval: 0.5, levels: [0.1, -0.25, 0.2] }
+  second = Spell { start: 50.0, interval: 0.5, levels: [0.0, 0.5, -0.1] }
+  extremes = Record { spells: [first, second] }.extremes()
+  expect (extremes.height_mm(), extremes.crest_time) == (750, 50.5)
+}
