@@ -2,14 +2,19 @@
 import cli
 import io
 import system
+import ./course { Seconds }
+import ./report
 import ./scene { Scene }
+import ./snapshot { Snapshot }
+import ./study { Study }
 
 // Draws the wakes of boats from above, and reports which boat rocks each mooring most.
 data Options {
   scene: cli.File,  // a JSON file with the sun, the boats and the moorings
+  at: Seconds?,     // the moment to show (default: when the last boat finishes)
 }
 
-Options is cli.Cli { scene as "SCENE" }
+Options is cli.Cli { scene as "SCENE", at as "--at SECONDS" }
 
 // The ways that a run can fail. Each one holds the message for the user.
 type Failure = bad_input(Text) | write_failed(Text)
@@ -21,7 +26,12 @@ fn read_scene(file: cli.File) -> Scene {
 
 fn run(options: Options) {
   given = read_scene(options.scene)
-  io.write_stdout("Up to {given.end_time()} s\n") catch e {
+  now = options.at else given.end_time()
+  result = Study.of(Snapshot.of(given, now)) catch e {
+    fail Failure.bad_input("the course of {e.boat} is too long for a boat of its size")
+  }
+
+  io.write_stdout(report.text(result.findings, now)) catch e {
     fail Failure.write_failed("the report is incomplete: {e}")
   }
 }

@@ -24,7 +24,18 @@ fn refusal(message: Str) -> CommandResult {
 
 test "a scene is reported on" with scenarios {
   with_tool(() => {
-    expect run_command("river.json") == CommandResult { stdout: "Up to 30 s\n" }
+    lines = run_command("river.json").stdout.lines().map(line => "{line}")
+    expect lines[0] == "Wave heights from crest to trough, up to 30 s"
+    expect lines.filter(line => line.contains(": "))
+      == ["Dock: rocked most by Belle", "Reeds: rocked most by Dart", "Far pool: rocked by no boat"]
+  })
+}
+
+test "no boat is blamed before it sets out" with scenarios {
+  with_tool(() => {
+    expect not run_command("river.json --at 5").stdout.contains("Dart")
+    expect not run_command("river.json --at -1").stdout.contains("rocked most")
+    expect run_command("river.json --at {each("1e11", "nan", "soon")}").exit_code == 2
   })
 }
 

@@ -20,7 +20,7 @@ expect_text() {
 
 echo '{"sun": {"azimuth": 90}, "boats": []}' > empty.json
 expect_exit 0 "$PROGRAM" empty.json
-expect_text out 'Up to 0 s'
+expect_text out 'no moorings'
 
 expect_exit 2 "$PROGRAM" missing
 expect_text err 'no such file or folder'

@@ -1,0 +1,29 @@
+// Finds which boat rocks a mooring most.
+import ./record { Extremes, Record, measure }
+import ./scene { Mooring }
+import ./wake { Wake }
+
+// What one boat did at one mooring.
+pub data Impact { boat: Text, record: Record, extremes: Extremes, height_mm: Size }
+
+// `impacts` has each boat whose waves reached the mooring, with the highest first.
+pub data Finding { mooring: Mooring, impacts: List<Impact> }
+
+fn impact_of(wake: Wake, mooring: Mooring, now: F64) -> Impact {
+  record = measure(wake, mooring.place(), now)
+  extremes = record.extremes()
+  Impact { boat: wake.name, record, extremes, height_mm: extremes.height_mm() }
+}
+
+// Boats that tie stay in the order given.
+fn Finding.of(mooring: Mooring, impacts: [Impact]) -> Finding {
+  felt = impacts.filter(impact => impact.height_mm > 0)
+  Finding { mooring, impacts: felt.sorted_by(impact => -impact.height_mm) }
+}
+
+// Returns the impact of the boat that's to blame, if any is.
+pub fn Finding.worst(self) -> read Impact? { @impacts.first() }
+
+pub fn investigate(mooring: Mooring, wakes: [Wake], now: F64) -> Finding {
+  Finding.of(mooring, wakes.map(wake => impact_of(wake, mooring, now)))
+}
