@@ -49,8 +49,9 @@ pub inline fn Band.rings(self, volume: F64, age: F32) -> Rings {
   }
 }
 
-// The wave that is passing one place. Its phase is in turns.
-pub data Wave { amplitude: F32, wavenumber: F32, phase: F32, per_distance: F32 }
+// The wave that is passing one place. Its phase is in turns, and `growth` is how much its amplitude
+// rises per meter away from the train's origin.
+pub data Wave { amplitude: F32, growth: F32, wavenumber: F32, phase: F32, per_distance: F32 }
 
 pub inline fn Rings.wave_at(self, distance_squared: F32) -> Wave {
   per_distance = 1.0 / (distance_squared + @core_squared).sqrt()
@@ -61,16 +62,28 @@ pub inline fn Rings.wave_at(self, distance_squared: F32) -> Wave {
   above_lowest = if wavenumber > @lowest { 1.0 - @lowest / wavenumber } else { 0.0 }
   below_highest = positive_part(1.0 - wavenumber * @per_highest)
   taper = above_lowest * below_highest * below_highest
-  amplitude = @strength * wavenumber * per_distance * taper * taper
-  Wave { amplitude, wavenumber, phase: radians * F32(1.0 / tau), per_distance }
+  partly_tapered = @strength * wavenumber * per_distance * taper
+
+  // These are derivatives. The wavenumber falls with the distance squared, and so the amplitude
+  // before tapering falls with its cube.
+  taper_growth = 2.0 * below_highest * (above_lowest * (2.0 - below_highest) - below_highest)
+  growth = partly_tapered * (2.0 * taper_growth - 3.0 * taper) * per_distance
+  Wave {
+    amplitude: partly_tapered * taper,
+    growth,
+    wavenumber,
+    phase: radians * F32(1.0 / tau),
+    per_distance,
+  }
 }
 
 // Returns how far the wave raises the water, in meters.
 pub inline fn Wave.level(self) -> F32 { @amplitude * sine_of_turns(@phase + 0.25) }
 
-// Returns the water's rise per meter away from the train's origin. It leaves out the amplitude's
-// own slow change.
-pub inline fn Wave.slope(self) -> F32 { @amplitude * @wavenumber * sine_of_turns(@phase) }
+// Returns the water's rise per meter away from the train's origin.
+pub inline fn Wave.slope(self) -> F32 {
+  @amplitude * @wavenumber * sine_of_turns(@phase) + @growth * sine_of_turns(@phase + 0.25)
+}
 
 pub inline fn positive_part(x: F32) -> F32 {
   if x > 0.0 { x } else { 0.0 }
