@@ -3,6 +3,8 @@ import cli
 import io
 import system
 import ./course { Seconds }
+import ./frame { Frame, Pixels }
+import ./picture
 import ./report
 import ./scene { Scene }
 import ./snapshot { Snapshot }
@@ -10,11 +12,20 @@ import ./study { Study }
 
 // Draws the wakes of boats from above, and reports which boat rocks each mooring most.
 data Options {
-  scene: cli.File,  // a JSON file with the sun, the boats and the moorings
-  at: Seconds?,     // the moment to show (default: when the last boat finishes)
+  scene: cli.File,        // a JSON file with the sun, the boats and the moorings
+  at: Seconds?,           // the moment to show (default: when the last boat finishes)
+  out: cli.File?,         // save the picture here, as a .ppm file
+  width: Pixels = 1500,   // the picture's width
+  height: Pixels = 1000,  // the picture's height
 }
 
-Options is cli.Cli { scene as "SCENE", at as "--at SECONDS" }
+Options is cli.Cli {
+  scene as "SCENE",
+  at as "--at SECONDS",
+  out as "-o --out FILE",
+  width as "--width PIXELS",
+  height as "--height PIXELS"
+}
 
 // The ways that a run can fail. Each one holds the message for the user.
 type Failure = bad_input(Text) | write_failed(Text)
@@ -24,13 +35,30 @@ fn read_scene(file: cli.File) -> Scene {
   scene.parse(source) catch e { fail Failure.bad_input("{file.text()}: {e}") }
 }
 
+// Checks the output's name before any work is done.
+fn check_output(out: cli.File, input: cli.File) {
+  if not out.text().lower_ascii().ends_with(".ppm") {
+    fail Failure.bad_input("--out must end in .ppm")
+  }
+
+  is_input = io.is_same_file(out.path(), input.path()) catch e { fail Failure.write_failed("{e}") }
+  if is_input { fail Failure.bad_input("--out would overwrite the scene") }
+}
+
+fn save_picture(result: Study, options: Options, out: cli.File) {
+  contents = picture.paint(result, Frame.of(result, options.width, options.height)).ppm()
+  io.save_or_print(out.path(), add => add(contents)) catch e { fail Failure.write_failed("{e}") }
+}
+
 fn run(options: Options) {
   given = read_scene(options.scene)
+  if options.out is some(out) { check_output(out, options.scene) }
   now = options.at else given.end_time()
   result = Study.of(Snapshot.of(given, now)) catch e {
     fail Failure.bad_input("the course of {e.boat} is too long for a boat of its size")
   }
 
+  if options.out is some(out) { save_picture(result, options, out) }
   io.write_stdout(report.text(result.findings, now)) catch e {
     fail Failure.write_failed("the report is incomplete: {e}")
   }

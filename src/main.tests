@@ -1,8 +1,8 @@
 // These tests run the real main on a simulated machine.
-import server/scenarios { CommandResult, run_command, write_file }
+import server/scenarios { CommandResult, read_file, read_file_bytes, run_command, write_file }
 
 const river = """
-  \{"sun": \{"azimuth": 300},
+  \{"sun": \{"azimuth": 300}, "view": \{"x": 60, "y": 35, "width": 170},
    "boats": [
      \{"name": "Belle", "length": 30,
       "course": [\{"time": 0, "x": 0, "y": 0}, \{"time": 30, "x": 120, "y": 0}]},
@@ -45,5 +45,34 @@ test "a missing or mistaken scene is refused" with scenarios {
     write_file("bad.json", river.replace(`"length": 12`, `"length": -12`))
     expect run_command("bad.json")
       == refusal(`bad.json: "boats[1].length": must be 0.1 to 1000 meters`)
+  })
+}
+
+// Returns the report and the saved file for a scene.
+fn draw(source: Str, options: Str, out: Str = "out.ppm") -> (Text, List<u8>) {
+  write_file("scene.json", source)
+  result = run_command("scene.json --width 36 --height 24 -o {out} {options}")
+  expect (result.exit_code, result.stderr) == (0, "")
+  (result.stdout, read_file_bytes(out) else panic("no picture was saved"))
+}
+
+test "the picture is a PPM of the size asked for, lit by the scene's sun" with scenarios {
+  with_tool(() => {
+    (text, ppm) = draw(river, "")
+    expect text == run_command("river.json").stdout
+    expect ppm.strip_prefix("P6\n36 24\n255\n")?.size == 36 * 24 * 3
+    expect draw(river.replace("300", "120"), "").1 != ppm
+  })
+}
+
+test "an output that can't be written is an error, and the scene is never overwritten"
+    with scenarios {
+  with_tool(() => {
+    expect run_command("river.json -o a.gif") == refusal("--out must end in .ppm")
+    expect run_command("river.json -o a.ppm --width 0").exit_code == 2
+    expect run_command("river.json -o gone/a.ppm --width 2 --height 2").exit_code == 3
+    write_file("both.ppm", river)
+    expect run_command("both.ppm -o ./both.ppm") == refusal("--out would overwrite the scene")
+    expect read_file("both.ppm") == river
   })
 }

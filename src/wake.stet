@@ -66,7 +66,7 @@ pub fn shed(boat: Boat, now: F64) -> Wake {
   legs = course.legs(boat.course)
 
   // A boat that hasn't moved yet points along its first move, if that has begun, or else east.
-  first_move = legs.first_where(leg => leg.from.time < now and not leg.is_wait())
+  first_move = legs.first_where(leg => leg.from.time <= now and not leg.is_wait())
   heading = first_move?.leaving else vec2(1.0, 0.0)
   hull = Hull { length: boat.length, bow: boat.course[0].place(), heading }
   var wake = Wake { name: boat.name, hull, band: Band.of_hull(boat.length), trains: [] }
