@@ -7,6 +7,7 @@ import ./frame { Frame, Pixels }
 import ./picture
 import ./report
 import ./scene { Scene }
+import ./sheet
 import ./snapshot { Snapshot }
 import ./study { Study }
 
@@ -14,7 +15,7 @@ import ./study { Study }
 data Options {
   scene: cli.File,        // a JSON file with the sun, the boats and the moorings
   at: Seconds?,           // the moment to show (default: when the last boat finishes)
-  out: cli.File?,         // save the picture here, as a .ppm file
+  out: cli.File?,         // save the picture here, as a .svg sheet or a bare .ppm
   width: Pixels = 1500,   // the picture's width
   height: Pixels = 1000,  // the picture's height
 }
@@ -35,30 +36,42 @@ fn read_scene(file: cli.File) -> Scene {
   scene.parse(source) catch e { fail Failure.bad_input("{file.text()}: {e}") }
 }
 
-// Checks the output's name before any work is done.
-fn check_output(out: cli.File, input: cli.File) {
-  if not out.text().lower_ascii().ends_with(".ppm") {
-    fail Failure.bad_input("--out must end in .ppm")
-  }
+type Format = ppm | svg
+data Output { file: cli.File, format: Format }
 
-  is_input = io.is_same_file(out.path(), input.path()) catch e { fail Failure.write_failed("{e}") }
+// Checks the output's name before any work is done.
+fn check_output(file: cli.File, input: cli.File) -> Output {
+  format = Format.all.first_where(known => file.text().lower_ascii().ends_with(".{known.name}"))
+    else fail Failure.bad_input("--out must end in .svg or .ppm")
+  is_input = io.is_same_file(file.path(), input.path()) catch e { fail Failure.write_failed("{e}") }
   if is_input { fail Failure.bad_input("--out would overwrite the scene") }
+  Output { file, format }
 }
 
-fn save_picture(result: Study, options: Options, out: cli.File) {
-  contents = picture.paint(result, Frame.of(result, options.width, options.height)).ppm()
-  io.save_or_print(out.path(), add => add(contents)) catch e { fail Failure.write_failed("{e}") }
+fn save_picture(result: Study, view: Frame, output: Output) {
+  image = picture.paint(result, view)
+  contents = match output.format {
+    :ppm => image.ppm()
+    :svg => sheet.render(result, image).into_bytes()
+  }
+
+  io.save_or_print(output.file.path(), add => add(contents)) catch e {
+    fail Failure.write_failed("{e}")
+  }
 }
 
 fn run(options: Options) {
   given = read_scene(options.scene)
-  if options.out is some(out) { check_output(out, options.scene) }
+  output: Output? = if options.out is some(file) { check_output(file, options.scene) } else { none }
   now = options.at else given.end_time()
   result = Study.of(Snapshot.of(given, now)) catch e {
     fail Failure.bad_input("the course of {e.boat} is too long for a boat of its size")
   }
 
-  if options.out is some(out) { save_picture(result, options, out) }
+  if output is some(wanted) {
+    save_picture(result, Frame.of(result, options.width, options.height), wanted)
+  }
+
   io.write_stdout(report.text(result.findings, now)) catch e {
     fail Failure.write_failed("the report is incomplete: {e}")
   }

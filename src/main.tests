@@ -68,7 +68,7 @@ test "the picture is a PPM of the size asked for, lit by the scene's sun" with s
 test "an output that can't be written is an error, and the scene is never overwritten"
     with scenarios {
   with_tool(() => {
-    expect run_command("river.json -o a.gif") == refusal("--out must end in .ppm")
+    expect run_command("river.json -o a.gif") == refusal("--out must end in .svg or .ppm")
     expect run_command("river.json -o a.ppm --width 0").exit_code == 2
     expect run_command("river.json -o gone/a.ppm --width 2 --height 2").exit_code == 3
     write_file("both.ppm", river)

@@ -1,0 +1,61 @@
+// The SVG sheet: the picture, with names and a scale over it.
+import codec
+import markup
+import ./course { Point }
+import ./frame { Frame }
+import ./picture { Picture }
+import ./png
+import ./report
+import ./study { Study }
+import ./svg { boat_color, number, sheet_width }
+
+fn zoom(frame: Frame) -> F64 { sheet_width / F64(frame.width) }
+fn picture_height(frame: Frame) -> F64 { F64(frame.height) * zoom(frame) }
+
+// Puts a name beside a place, on the side that has room. A place that's out of view gets none.
+fn label(name: Str, place: Point, color: Str, frame: Frame) -> Html? {
+  at = frame.position_of(place) * zoom(frame)
+  if not (0.0 <= at.x <= sheet_width and 0.0 <= at.y <= picture_height(frame)) { return none }
+  y = max(at.y - 12.0, 22.0)
+  if at.x + 30.0 + 10.0 * F64(name.char_count()) < sheet_width {
+    svg.text(name, at.x + 14.0, y, :start, color)
+  } else {
+    svg.text(name, at.x - 14.0, y, :end, color)
+  }
+}
+
+fn labels(study: Study, frame: Frame) -> List<Html> {
+  var all = study.snapshot.moorings.filter_map(
+    mooring => label(mooring.name, mooring.place(), "#ffffff", frame)
+  )
+  for position, wake in study.wakes {
+    if label(wake.name, wake.hull.bow, boat_color(position), frame) is some(name) { all.push(name) }
+  }
+
+  all
+}
+
+fn scale_bar(frame: Frame, now: F64) -> Html {
+  meters = svg.round_step(frame.pixel * F64(frame.width) / 7.0)
+  y = picture_height(frame) - 24.0
+  outline = "M24 {number(y - 6.0)}v6h{number(meters / frame.pixel * zoom(frame))}v-6"
+  caption = svg.text("{meters.without_exponent()} m, at {report.seconds(now)}", 24.0, y - 14.0)
+  "<path d=\"{outline}\" fill=\"none\" stroke=\"#eef6f2\" stroke-width=\"2\"/>\n{caption}"
+}
+
+pub fn render(study: Study, image: Picture) -> Text {
+  frame = image.frame
+  height = picture_height(frame)
+  pixels = Url.picture("data:image/png;base64,{codec.base64(png.encode(image))}")
+    else panic("a PNG is a picture")
+  sheet: Html = """
+    <svg xmlns="http://www.w3.org/2000/svg" width="{frame.width}" height="{number(height / zoom(frame))}" viewBox="0 0 {sheet_width} {number(height)}" font-family="sans-serif" font-size="17">
+    <title>Wakes on the river</title>
+    <image width="{sheet_width}" height="{number(picture_height(frame))}" href="{pixels}"/>
+    <g stroke="#0a2c3c" stroke-width="3" stroke-linejoin="round" paint-order="stroke">
+    {labels(study, frame)}{scale_bar(frame, study.snapshot.now)}</g>
+    </svg>
+
+    """
+  sheet.text()
+}

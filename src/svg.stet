@@ -1,0 +1,27 @@
+// What the parts of the SVG sheet share.
+import markup
+
+// The sheet is laid out at this width, and scaled to the picture's.
+pub const sheet_width = 1500.0
+
+const palette: List<Text> = ["#ffd166", "#7fe0ff", "#ff9aa8", "#b4f08c", "#d3b3ff", "#ffb27a"]
+
+// The colors repeat if there are many boats.
+pub fn boat_color(position: Size) -> Text { palette[position % palette.size] }
+
+pub fn number(x: F64) -> Text { x.to_fixed(1) }
+
+// Returns the largest of 1, 2, 5, 10, 20 and so on that isn't above a positive limit.
+pub fn round_step(limit: F64) -> F64 {
+  exponent = limit.log10().floor().to_int() else panic("the limit is positive")
+  digit = [5, 2].first_where(n => F64.from_decimal(n, exponent) <= limit) else 1
+  F64.from_decimal(digit, exponent)
+}
+
+pub type Anchor = start | middle | end
+
+pub fn text(words: Str, x: F64, y: F64, anchor: Anchor = :start, color: Str = "#eef6f2") -> Html {
+  "<text x=\"{number(x)}\" y=\"{number(y)}\" text-anchor=\"{anchor.name}\" fill=\"{color}\">{words}</text>\n"
+}
+
+expect [1.0, 0.31, 99.0, 150.0].map(round_step) == [1.0, 0.2, 50.0, 100.0]
