@@ -1,6 +1,7 @@
-// The SVG sheet: the picture, with names and a scale over it.
+// The SVG sheet: the picture, with names and a scale over it, and the moorings' records below.
 import codec
 import markup
+import ./chart
 import ./course { Point }
 import ./frame { Frame }
 import ./picture { Picture }
@@ -45,7 +46,7 @@ fn scale_bar(frame: Frame, now: F64) -> Html {
 
 pub fn render(study: Study, image: Picture) -> Text {
   frame = image.frame
-  height = picture_height(frame)
+  height = picture_height(frame) + chart.height(study)
   pixels = Url.picture("data:image/png;base64,{codec.base64(png.encode(image))}")
     else panic("a PNG is a picture")
   sheet: Html = """
@@ -54,7 +55,7 @@ pub fn render(study: Study, image: Picture) -> Text {
     <image width="{sheet_width}" height="{number(picture_height(frame))}" href="{pixels}"/>
     <g stroke="#0a2c3c" stroke-width="3" stroke-linejoin="round" paint-order="stroke">
     {labels(study, frame)}{scale_bar(frame, study.snapshot.now)}</g>
-    </svg>
+    {chart.render(study, picture_height(frame))}</svg>
 
     """
   sheet.text()

@@ -1,0 +1,137 @@
+// The strips below the picture, which show the water's level at each mooring over time. They share
+// their scales, so that moorings can be compared at a glance.
+import markup
+import ./blame { Finding }
+import ./record { Record }
+import ./report
+import ./study { Study }
+import ./svg { boat_color, number, sheet_width }
+
+const left = 400.0
+const right = sheet_width - 40.0
+const heading_height = 44.0
+const strip_height = 96.0
+const axis_height = 40.0
+const swing = 42.0  // How far the largest level is drawn from a strip's middle.
+const muted = "#93b4bb"
+
+data Scales { start: F64, end: F64, largest_level: F64 }
+
+fn Scales.x_of(self, time: F64) -> F64 { left + (right - left) * (time - @start) / (@end - @start) }
+
+// Returns none if no mooring was rocked.
+fn Scales.covering(findings: [Finding]) -> Scales? {
+  var scales = Scales { start: F64.infinity(), end: -F64.infinity(), largest_level: 0.0 }
+  for finding in findings {
+    for impact in finding.impacts {
+      level = F64(max(impact.extremes.crest, -impact.extremes.trough))
+      scales.largest_level = max(scales.largest_level, level)
+      for spell in impact.record.spells {
+        scales.start = min(scales.start, spell.start)
+        scales.end = max(scales.end, spell.time_of(spell.levels.size - 1))
+      }
+    }
+  }
+
+  if scales.start < scales.end { scales } else { none }
+}
+
+// Returns a path for a record. Where samples crowd together, only the highest and the lowest of
+// each group are drawn, so that a long record keeps its peaks.
+fn outline(record: Record, scales: Scales, middle: F64) -> Text {
+  var path = ""
+  for spell in record.spells {
+    per_unit = (scales.end - scales.start) / (right - left) / spell.interval
+    group_size = per_unit.to_int_clamped(1, max(spell.levels.size, 1))
+    path.add("M{number(scales.x_of(spell.start))} {number(middle)}")
+    for first in 0..spell.levels.size by group_size {
+      group = spell.levels[first..min(first + group_size, spell.levels.size)]
+      lowest = group.find_min_by(level => level) else panic("a group has a sample")
+      highest = group.find_max_by(level => level) else panic("a group has a sample")
+      for sample in min(lowest, highest)..=max(lowest, highest) {
+        if sample != lowest and sample != highest { continue }
+        y = middle - swing * F64(group[sample]) / scales.largest_level
+        path.add("L{number(scales.x_of(spell.time_of(first + sample)))} {number(y)}")
+      }
+    }
+  }
+
+  path
+}
+
+fn color_of(boat: Str, study: Study) -> Text {
+  boat_color(study.wakes.find_where(wake => wake.name == boat) else panic("an impact is a wake's"))
+}
+
+fn strip(finding: Finding, study: Study, scales: Scales?, middle: F64) -> List<Html> {
+  var parts: List<Html> = [
+    svg.text(finding.mooring.name, 24.0, middle - 16.0),
+    "<path d=\"M{left} {number(middle)}H{right}\" stroke=\"#35596a\"/>\n",
+  ]
+
+  color = finding.worst().map(worst => color_of(worst.boat, study)) else muted
+  parts.push(svg.text(report.verdict(finding), 24.0, middle + 6.0, :start, color))
+  if finding.worst() is some(worst) and scales is some(known) {
+    parts.push(
+      svg.text(
+        "{report.meters(worst.height_mm)} from crest to trough",
+        24.0,
+        middle + 28.0,
+        :start,
+        muted,
+      )
+    )
+    for impact in finding.impacts {
+      path = outline(impact.record, known, middle)
+      parts.push(
+        "<path d=\"{path}\" fill=\"none\" stroke=\"{color_of(impact.boat, study)}\" stroke-width=\"1.3\" stroke-linejoin=\"round\"/>\n"
+      )
+    }
+  }
+
+  parts
+}
+
+fn time_axis(scales: Scales, top: F64, bottom: F64) -> List<Html> {
+  step = svg.round_step(max((scales.end - scales.start) / 4.0, 0.1))
+  var parts = List<Html>(), tick = (scales.start / step).ceil()
+  while tick * step <= scales.end {
+    x = scales.x_of(tick * step)
+    parts.push("<path d=\"M{number(x)} {number(top)}V{number(bottom)}\" stroke=\"#1d4252\"/>\n")
+    parts.push(svg.text(report.seconds(tick * step), x, bottom + 22.0, :middle, muted))
+    tick += 1.0
+  }
+
+  parts
+}
+
+pub fn height(study: Study) -> F64 {
+  if study.findings.is_empty() { return 0.0 }
+  heading_height + strip_height * F64(study.findings.size) + axis_height
+}
+
+pub fn render(study: Study, top: F64) -> List<Html> {
+  if study.findings.is_empty() { return [] }
+  var parts: List<Html> = [
+    "<rect y=\"{number(top)}\" width=\"{sheet_width}\" height=\"{height(study)}\" fill=\"#0b2733\"/>\n",
+    svg.text(
+      "The water's level at each mooring, with a line for each boat",
+      left,
+      top + 30.0,
+      :start,
+      muted,
+    ),
+  ]
+
+  scales = Scales.covering(study.findings)
+  strips_top = top + heading_height
+  if scales is some(known) {
+    parts.append(time_axis(known, strips_top, top + height(study) - axis_height))
+  }
+
+  for index, finding in study.findings {
+    parts.append(strip(finding, study, scales, strips_top + strip_height * (F64(index) + 0.5)))
+  }
+
+  parts
+}
