@@ -3,10 +3,14 @@ import ./record { Extremes, Record, measure }
 import ./scene { Mooring }
 import ./wake { Wake }
 
+// A lower wave rocks nothing. Long swells of a millimeter or two run far ahead of any wake, over
+// water that looks calm.
+const least_felt_mm = 5
+
 // What one boat did at one mooring.
 pub data Impact { boat: Text, record: Record, extremes: Extremes, height_mm: Size }
 
-// `impacts` has each boat whose waves reached the mooring, with the highest first.
+// `impacts` has each boat whose waves were felt at the mooring, with the highest first.
 pub data Finding { mooring: Mooring, impacts: List<Impact> }
 
 fn impact_of(wake: Wake, mooring: Mooring, now: F64) -> Impact {
@@ -17,7 +21,7 @@ fn impact_of(wake: Wake, mooring: Mooring, now: F64) -> Impact {
 
 // Boats that tie stay in the order given.
 fn Finding.of(mooring: Mooring, impacts: [Impact]) -> Finding {
-  felt = impacts.filter(impact => impact.height_mm > 0)
+  felt = impacts.filter(impact => impact.height_mm >= least_felt_mm)
   Finding { mooring, impacts: felt.sorted_by(impact => -impact.height_mm) }
 }
 

@@ -14,7 +14,7 @@ fn ranking(wakes: [Wake]) -> Text {
 
 test "a large boat is blamed before a small one, unless it's far enough away" {
   expect ranking([passing("skiff", 8.0, 10), passing("barge", 30.0, 20)]) == "barge skiff"
-  expect ranking([passing("barge", 30.0, 150), passing("skiff", 8.0, 10)]) == "skiff barge"
+  expect ranking([passing("barge", 30.0, 70), passing("skiff", 8.0, 10)]) == "skiff barge"
 }
 
 test "nobody is blamed for calm water" {
@@ -24,4 +24,11 @@ test "nobody is blamed for calm water" {
 
 test "the first of two boats that tie is blamed" {
   expect ranking([passing("a", 30.0, 20), passing("b", 30.0, -20)]) == "a b"
+}
+
+test "a boat is blamed for 5 mm, but not for 4" {
+  height_mm = each(4, 5)
+  impact = Impact { boat: "a", record: Record { spells: [] }, extremes: Extremes {}, height_mm }
+  finding = Finding.of(Mooring { name: "Dock", x: 0.0, y: 0.0 }, [impact])
+  expect (finding.worst() is not none) == (height_mm == 5)
 }
