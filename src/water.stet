@@ -10,14 +10,22 @@ const sunlight = srgb(0xfff3d6)
 // Real wakes slope by only a few degrees, which is hard to see from straight above.
 const exaggeration = F32(20)
 
-// `toward` is a unit vector that points at the sun, with z up.
-pub data Light { toward: Vec3, halfway: Vec3 }
+// Light from straight above would shade both sides of a wave alike, and hide the wakes. So shading
+// takes the sun to be at most this many degrees up, though glints and shadows use its real height.
+const highest_shading = 50.0
+
+// These are unit vectors, with z up. `toward` points at the sun.
+pub data Light { toward: Vec3, shading: Vec3, halfway: Vec3 }
+
+fn direction(azimuth: F64, elevation: F64) -> Vec3 {
+  (around, up) = (azimuth.to_radians(), elevation.to_radians())
+  vec3(F32(around.sin() * up.cos()), F32(around.cos() * up.cos()), F32(up.sin()))
+}
 
 pub fn Light.of(sun: Sun) -> Light {
-  (azimuth, elevation) = (sun.azimuth.to_radians(), sun.elevation.to_radians())
-  across = elevation.cos()
-  toward = vec3(F32(azimuth.sin() * across), F32(azimuth.cos() * across), F32(elevation.sin()))
-  Light { toward, halfway: (toward + vec3(0, 0, 1)).normalize_or_zero() }
+  toward = direction(sun.azimuth, sun.elevation)
+  shading = direction(sun.azimuth, min(sun.elevation, highest_shading))
+  Light { toward, shading, halfway: (toward + vec3(0, 0, 1)).normalize_or_zero() }
 }
 
 // Mixes as the eye sees it, so that a crest's dark side is as plain as its bright side.
@@ -32,7 +40,7 @@ pub fn color(slope: Vec2, light: Light) -> Rgb {
   normal = vec3(-tilt.x, -tilt.y, 1).normalize_or_zero()
 
   // This is 0 for level water, whatever the sun's height.
-  facing = normal.dot(light.toward) - light.toward.z
+  facing = normal.dot(light.shading) - light.shading.z
   body = if facing < 0.0 {
     blend(level_water, shaded_water, 1.0 - exp(facing * 3.5))
   } else {
