@@ -13,24 +13,31 @@ import ./svg { boat_color, number, sheet_width }
 fn zoom(frame: Frame) -> F64 { sheet_width / F64(frame.width) }
 fn picture_height(frame: Frame) -> F64 { F64(frame.height) * zoom(frame) }
 
-// Puts a name beside a place, on the side that has room. A place that's out of view gets none.
-fn label(name: Str, place: Point, color: Str, frame: Frame) -> Html? {
+type Side = west | east
+
+// Puts a name beside a place, on the preferred side if there's room. A place that's out of view
+// gets none.
+fn label(name: Str, place: Point, preferred: Side, color: Str, frame: Frame) -> Html? {
   at = frame.position_of(place) * zoom(frame)
   if not (0.0 <= at.x <= sheet_width and 0.0 <= at.y <= picture_height(frame)) { return none }
   y = max(at.y - 12.0, 22.0)
-  if at.x + 30.0 + 10.0 * F64(name.char_count()) < sheet_width {
-    svg.text(name, at.x + 14.0, y, :start, color)
-  } else {
+  room = 30.0 + 10.0 * F64(name.char_count())
+  if at.x > room and (preferred is :west or at.x + room > sheet_width) {
     svg.text(name, at.x - 14.0, y, :end, color)
+  } else {
+    svg.text(name, at.x + 14.0, y, :start, color)
   }
 }
 
 fn labels(study: Study, frame: Frame) -> List<Html> {
   var all = study.snapshot.moorings.filter_map(
-    mooring => label(mooring.name, mooring.place(), "#ffffff", frame)
+    mooring => label(mooring.name, mooring.place(), :east, "#ffffff", frame)
   )
   for position, wake in study.wakes {
-    if label(wake.name, wake.hull.bow, boat_color(position), frame) is some(name) { all.push(name) }
+    ahead: Side = if wake.hull.heading.x < 0.0 { :west } else { :east }
+    if label(wake.name, wake.hull.bow, ahead, boat_color(position), frame) is some(name) {
+      all.push(name)
+    }
   }
 
   all

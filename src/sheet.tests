@@ -16,3 +16,9 @@ test "names in view are labeled, and can't break the markup" {
   expect not sheet.contains("Elsewhere")
   expect sheet.contains("h150.0v-6") and sheet.contains(">10 m, at 2 s<")
 }
+
+test "a westbound boat's name is ahead of it, and not over its hull" {
+  study = study_of([boat("Ark", 30.0, [(0, 10, 0), (2, 0, 0)])], 2.0)
+  frame = Frame { center: Point { x: 0.0, y: 0.0 }, pixel: 10.0, width: 10, height: 10 }
+  expect labels(study, frame)[0].text().contains(`x="736.0" y="738.0" text-anchor="end"`)
+}
