@@ -28,6 +28,26 @@ fn Finding.of(mooring: Mooring, impacts: [Impact]) -> Finding {
 // Returns the impact of the boat that's to blame, if any is.
 pub fn Finding.worst(self) -> read Impact? { @impacts.first() }
 
+fn height_at(mooring: Mooring, wake: Wake, now: F64) -> Int {
+  measure(wake, mooring.place(), now).extremes().height_mm()
+}
+
 pub fn investigate(mooring: Mooring, wakes: [Wake], now: F64) -> Finding {
+  claim identical(result.mooring, mooring)
+
+  // No boat is blamed exactly when no boat's waves there reach 5 mm.
+  claim (result.worst() is none) == every wake in wakes { height_at(mooring, wake, now) < 5 }
+
+  // The boat that's blamed is one of these, it's given its own height, and no boat's is larger.
+  claim if result.worst() is some(worst) {
+    any wake in wakes {
+      wake.name == worst.boat and height_at(mooring, wake, now) == worst.height_mm
+    }
+  }
+
+  claim if result.worst() is some(worst) {
+    every wake in wakes { height_at(mooring, wake, now) <= worst.height_mm }
+  }
+
   Finding.of(mooring, wakes.map(wake => impact_of(wake, mooring, now)))
 }

@@ -63,6 +63,11 @@ fn Wake.follow(edit self, leg: Leg, now: F64) {
 }
 
 pub fn shed(boat: Boat, now: F64) -> Wake {
+  // No train is shed later than now.
+  claim if succeeds {
+    every train in result.trains { not (train.born > now) }
+  }
+
   legs = course.legs(boat.course)
 
   // A boat that hasn't moved yet points along its first move, if that has begun, or else east.
