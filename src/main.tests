@@ -76,3 +76,42 @@ test "an output that can't be written is an error, and the scene is never overwr
     expect read_file("both.ppm") == river
   })
 }
+
+fn scene_with(boats: [Str]) -> Text {
+  moorings = `[{"name": "Dock", "x": 20, "y": 0}]`
+  "\{\"sun\": \{\"azimuth\": 300}, \"moorings\": {moorings}, \"boats\": [{boats.join(", ")}]}"
+}
+
+// Each waypoint is a time, an x and a y.
+fn boat_json(name: Str, waypoints: [(Int, Int, Int)]) -> Text {
+  listed = waypoints.map(((time, x, y)) => "\{\"time\": {time}, \"x\": {x}, \"y\": {y}}")
+  "\{\"name\": \"{name}\", \"length\": 24, \"course\": [{listed.join(", ")}]}"
+}
+
+test "reordering the boats changes no byte, even if hulls overlap and heights tie" with scenarios {
+  boats = [
+    boat_json("Wren", [(0, 0, 10), (12, 50, 10)]),
+    boat_json("Ark", [(0, 0, -10), (12, 50, -10)]),
+    boat_json("Tug", [(8, 45, 30), (11, 45, 2)]),
+  ]
+  order = each([0, 2, 1], [1, 0, 2], [1, 2, 0], [2, 0, 1], [2, 1, 0])
+  out = each("out.ppm", "out.svg")
+  with_tool(() => {
+    first = draw(scene_with(boats.map(text => text[..])), "", out)
+    expect first.0.contains("rocked most by Ark, tied with Wren")
+    expect draw(scene_with(order.map(index => boats[index][..])), "", out) == first
+  })
+}
+
+test "what a boat will do later changes no byte, and nor does one that hasn't set out"
+    with scenarios {
+  so_far = [(0, 0, 10), (6, 25, 10), (12, 48, 20)]
+  longer = boat_json("Ark", so_far + [each((13, 20, 0), (40, -900, 500))])
+  latecomer = boat_json("Able", [(13, 20, 1), (20, 60, 1)])
+  at = each("--at 9", "--at 12")
+  with_tool(() => {
+    expected = draw(scene_with([boat_json("Ark", so_far)]), at, "out.svg")
+    expect expected.0.contains("rocked most by Ark")
+    expect draw(scene_with([longer, latecomer]), at, "out.svg") == expected
+  })
+}

@@ -1,5 +1,7 @@
 // A scene as it stands at one moment. Everything that's drawn or reported is made from this, so
 // nothing can depend on the boats' order in the file, or on the waypoints that are left out here.
+part snapshot_lemmas
+
 import ./scene { Boat, Course, Mooring, Scene, Sun, View }
 
 // `boats` has those that have set out, in order of name, each with only its course so far.
@@ -20,6 +22,53 @@ fn boat_so_far(boat: Boat, now: F64) -> Boat? {
 fn in_name_order(boats: [Boat]) -> List<Boat> { boats.sorted_by(boat => boat.name[..]) }
 
 pub fn Snapshot.of(given: Scene, now: F64) -> Snapshot {
-  boats = in_name_order(given.boats).filter_map(boat => boat_so_far(boat, now))
+  // No boat that has set out is lost.
+  claim every boat in given.boats {
+    if boat.course[0].time <= now {
+      any kept in result.boats { kept.name == boat.name }
+    }
+  }
+
+  boats = in_name_order(given.boats.filter_map(boat => boat_so_far(boat, now)))
   Snapshot { now, sun: given.sun, view: given.view, moorings: given.moorings, boats }
+}
+
+spec fn same_but_for_boats(a: Scene, b: Scene) -> Bool {
+  identical(a.sun, b.sun) and identical(a.view, b.view) and identical(a.moorings, b.moorings)
+}
+
+// Reordering the boats changes nothing.
+pub proof fn order_is_ignored(a: Scene, b: Scene, now: F64) {
+  require same_but_for_boats(a, b), is_permutation(a.boats, b.boats)
+
+  claim identical(Snapshot.of(a, now), Snapshot.of(b, now))
+
+  sorted_boats_agree(a, b, now)
+}
+
+// Either neither boat has set out, or they're the same up to a waypoint that isn't behind them yet.
+spec fn same_until(a: Boat, b: Boat, now: F64) -> Bool {
+  (a.course[0].time > now and b.course[0].time > now)
+    or identical(a, b)
+    or (a.name == b.name
+      and identical(a.length, b.length)
+      and any last in 1..min(a.course.size, b.course.size) {
+        a.course[last].time >= now
+          and every index in 0..=last { identical(a.course[index], b.course[index]) }
+      })
+}
+
+// Changing, adding or removing waypoints beyond the one that a boat is steering for changes
+// nothing.
+pub proof fn future_is_ignored(a: Scene, b: Scene, now: F64) {
+  require same_but_for_boats(a, b), a.boats.size == b.boats.size
+  require every index in 0..a.boats.size { same_until(a.boats[index], b.boats[index], now) }
+
+  claim identical(Snapshot.of(a, now), Snapshot.of(b, now))
+
+  prove every index in 0..a.boats.size {
+    identical(boat_so_far(a.boats[index], now), boat_so_far(b.boats[index], now))
+  } by {
+    later_waypoints_are_ignored(a.boats[index], b.boats[index], now)
+  }
 }
