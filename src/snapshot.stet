@@ -68,7 +68,5 @@ pub proof fn future_is_ignored(a: Scene, b: Scene, now: F64) {
 
   prove every index in 0..a.boats.size {
     identical(boat_so_far(a.boats[index], now), boat_so_far(b.boats[index], now))
-  } by {
-    later_waypoints_are_ignored(a.boats[index], b.boats[index], now)
   }
 }

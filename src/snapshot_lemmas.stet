@@ -31,25 +31,10 @@ proof fn sorted_boats_agree(a: Scene, b: Scene, now: F64) {
 
   first = a.boats.filter_map(boat => boat_so_far(boat, now))
   second = b.boats.filter_map(boat => boat_so_far(boat, now))
-  permutation_map(a.boats, b.boats, boat => boat_so_far(boat, now))
   prove every cut in first + second { first.count_of(cut) == second.count_of(cut) } by {
     counts_are_kept(a.boats, now, cut)
-    counts_are_kept(b.boats, now, cut)
-    permutation_count_of(
-      a.boats.map(boat => boat_so_far(boat, now)),
-      b.boats.map(boat => boat_so_far(boat, now)),
-      some(cut),
-    )
   }
 
-  prove is_permutation(first, second)
   prove names_identify(a.boats)
-  prove names_identify(first)
   name_order_is_unique(first, second)
-}
-
-proof fn later_waypoints_are_ignored(a: Boat, b: Boat, now: F64) {
-  require same_until(a, b, now)
-
-  claim identical(boat_so_far(a, now), boat_so_far(b, now))
 }
