@@ -33,7 +33,11 @@ type Failure = bad_input(Text) | write_failed(Text)
 
 fn read_scene(file: cli.File) -> Scene {
   source = io.read(file.path()) catch e { fail Failure.bad_input("{e}") }
-  scene.parse(source) catch e { fail Failure.bad_input("{file.text()}: {e}") }
+  scene.parse(source) catch e {
+    line = e.offset.map(offset => ":{source.first_items(offset).count(byte => byte == '\n') + 1}")
+      else ""
+    fail Failure.bad_input("{file.text()}{line}: {e}")
+  }
 }
 
 type Format = ppm | svg

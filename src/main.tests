@@ -44,7 +44,9 @@ test "a missing or mistaken scene is refused" with scenarios {
     expect run_command("x") == refusal(`"x": no such file or folder`)
     write_file("bad.json", river.replace(`"length": 12`, `"length": -12`))
     expect run_command("bad.json")
-      == refusal(`bad.json: "boats[1].length": must be 0.1 to 1000 meters`)
+      == refusal(`bad.json:5: "boats[1].length": must be 0.1 to 1000 meters`)
+    write_file("bad.json", river.replace(`"length": 30,`, `"length": 30`))
+    expect run_command("bad.json").stderr.starts_with("wakes: bad.json:4: ")
   })
 }
 

@@ -25,8 +25,11 @@ pub data View is Json { x: Coordinate, y: Coordinate, width: ViewWidth }
 
 pub data Scene is Json { sun: Sun, boats: Fleet, moorings: List<Mooring> = [], view: View? }
 
+// XML has no way to write the characters U+FFFE and U+FFFF.
 fn is_name(text: Str) -> Bool {
-  not text.is_blank() and text.char_list().all(c => c >= ' ' and not c.is_unsafe_to_print())
+  not text.is_blank()
+    and text.char_list()
+      .all(c => c >= ' ' and not c.is_unsafe_to_print() and Int(c) is not 0xfffe | 0xffff)
 }
 
 fn times_rise(waypoints: [Waypoint]) -> Bool {
