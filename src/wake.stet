@@ -11,7 +11,7 @@ pub data Hull { length: F64, bow: Point, heading: Point }
 // Where a boat is now, and all that it has shed so far, oldest first.
 pub data Wake { name: Text, hull: Hull, band: Band, trains: List<Train> }
 
-// This many take 320 MB. A 30 m boat sheds them in about two weeks of steady running.
+// This many take 320 MB. A 30 m boat sheds them in about ten days at 5 m/s.
 const max_trains = 10_000_000
 
 pub data TooLong { boat: Text }
