@@ -13,3 +13,13 @@
 4. Long waves travel faster than short ones, so a wake has the angle and the spacing of a real one.
 5. A boat is at each of its waypoints at the time that I gave.
 6. A mistake in my scene is pointed out, and never drawn as something else. My scene file is never overwritten.
+
+## Other rules
+- A boat appears at its first waypoint's time, already under way, and stays at its last waypoint afterward. Starting, stopping and sudden changes of speed send out rings.
+- A boat that has to turn more than 120 degrees at one waypoint reverses there, and goes astern until its hull swings around.
+- A boat that waits sheds nothing. If its course begins with a wait, it points east until it moves.
+- A wave height is for one boat alone, from its highest crest to its lowest trough in the whole record. Boats under 5 mm aren't listed or charted.
+- Waves fade out completely in 100 × sqrt(length / g) seconds, which is about three minutes for a 30 m boat.
+- Slopes are exaggerated so that faint waves show, and a sun above 50 degrees shades as if it were at 50. Waves that are too fine for the pixels are left out of the picture, but not out of the records.
+- Boats need different names, and a course needs two or more waypoints with rising times. An unknown field is an error.
+- The spec gives no limits, so these are only what the arithmetic and memory need: boats of 0.1 to 1,000 m, places within 100,000 km of 0, times within 10 billion seconds of 0, and 16,384 pixels a side. A boat is refused if it would shed over 10 million trains by the moment shown, which is about ten days' running for a 30 m boat.
