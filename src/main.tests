@@ -79,15 +79,15 @@ test "an output that can't be written is an error, and the scene is never overwr
   })
 }
 
-fn scene_with(boats: [Str]) -> Text {
-  moorings = `[{"name": "Dock", "x": 20, "y": 0}]`
+fn scene_with(boats: [Str], mooring: (Str, Int, Int) = ("Dock", 20, 0)) -> Text {
+  moorings = "[\{\"name\": \"{mooring.0}\", \"x\": {mooring.1}, \"y\": {mooring.2}}]"
   "\{\"sun\": \{\"azimuth\": 300}, \"moorings\": {moorings}, \"boats\": [{boats.join(", ")}]}"
 }
 
 // Each waypoint is a time, an x and a y.
-fn boat_json(name: Str, waypoints: [(Int, Int, Int)]) -> Text {
+fn boat_json(name: Str, waypoints: [(Int, Int, Int)], length: Int = 24) -> Text {
   listed = waypoints.map(((time, x, y)) => "\{\"time\": {time}, \"x\": {x}, \"y\": {y}}")
-  "\{\"name\": \"{name}\", \"length\": 24, \"course\": [{listed.join(", ")}]}"
+  "\{\"name\": \"{name}\", \"length\": {length}, \"course\": [{listed.join(", ")}]}"
 }
 
 test "reordering the boats changes no byte, even if hulls overlap and heights tie" with scenarios {
@@ -115,5 +115,39 @@ test "what a boat will do later changes no byte, and nor does one that hasn't se
     expected = draw(scene_with([boat_json("Ark", so_far)]), at, "out.svg")
     expect expected.0.contains("rocked most by Ark")
     expect draw(scene_with([longer, latecomer]), at, "out.svg") == expected
+  })
+}
+
+// Returns what the report says of a scene's one mooring.
+fn finding(boats: [Str], mooring: (Str, Int, Int), options: Str = "") -> Text {
+  write_file("scene.json", scene_with(boats, mooring))
+  result = run_command("scene.json {options}")
+  expect (result.exit_code, result.stderr) == (0, "")
+  result.stdout.cut_text("\n\n").1 else panic("a report has a heading")
+}
+
+test "after a turn, a boat rocks what's on its line, and not what's far from it" with scenarios {
+  belle = boat_json("Belle", [(0, 0, 0), (20, 100, 0), (220, 980, 475)], 30)
+  skiff = boat_json("Skiff", [(60, 500, 110), (120, 740, 110)], 9)
+  launch = boat_json("Launch", [(0, 0, 0), (10, 0, 40), (135, 400, 340)], 12)
+  with_tool(() => {
+    expect finding([belle, skiff], ("Jetty", 592, 141), "--at 130")
+      == "Jetty: rocked most by Skiff\n  0.033 m  Skiff, highest at 110.4 s\n"
+    expect finding([belle, skiff], ("Buoy", 540, 238), "--at 130")
+      .starts_with("Buoy: rocked most by Belle\n")
+    expect finding([launch], ("Steps", 150, 262), "--at 78") == "Steps: rocked by no boat\n"
+  })
+}
+
+test "a straight run has its known heights, whether it ends, turns or doubles back" with scenarios {
+  run_east = [(0, 0, 0), (40, 200, 0)]
+  dogleg = boat_json("Belle", run_east + [(80, 200, 200), (120, 400, 200)], 30)
+  there_and_back = boat_json("Belle", run_east + [(80, 0, 0)], 30)
+  passing = "Dock: rocked most by Belle\n  0.313 m  Belle, highest at 35.7 s\n"
+  with_tool(() => {
+    expect finding([boat_json("Belle", run_east, 30)], ("Dock", 80, 30)) == passing
+    expect finding([dogleg], ("Dock", 80, 30), "--at 40") == passing
+    expect finding([there_and_back], ("Dock", 170, 30))
+      == "Dock: rocked most by Belle\n  0.375 m  Belle, highest at 53.7 s\n"
   })
 }
