@@ -1,3 +1,4 @@
+import ./course { Waypoint }
 import ./helpers { boat, plain_level }
 
 // A 30 m boat that has run east at 5 m/s, and whose bow is at the origin at time 0.
@@ -73,4 +74,98 @@ test "only trains within their lifetime are live" {
   wake = steady_wake()
   expect wake.live_trains(50.0)
     == wake.trains.filter(train => train.born > 50.0 - wake.band.lifetime)
+}
+
+// A leg of a generated course. It turns from the last one that moved, by whole degrees to the left.
+data Move { turn: Degrees, run: Run, pace: Pace }
+type Degrees = Int where -180 <= it <= 180
+type Moves = List<Move> where 1 <= it.size <= 6
+
+table Run | boat_lengths: F64 {
+  wait    | 0.0
+  nudge   | 0.02
+  short   | 0.4
+  fair    | 2.0
+  long    | 7.0
+  longer  | 13.0
+  longest | 40.0
+}
+
+table Pace | speed: F64 {
+  slow     | 2.0
+  steady   | 5.0
+  fast     | 12.0
+}
+
+fn boat_making(moves: [Move]) -> Boat {
+  var last = Waypoint { time: 0.0, x: 0.0, y: 0.0 }, bearing = 0.0
+  var waypoints: List<Waypoint> = [last]
+  for move in moves {
+    if move.run is not :wait { bearing += F64(move.turn).to_radians() }
+    meters = 30.0 * move.run.boat_lengths
+    last = Waypoint {
+      time: last.time + 0.1 + meters / move.pace.speed,
+      x: last.x + meters * bearing.cos(),
+      y: last.y + meters * bearing.sin(),
+    }
+
+    waypoints.push(last)
+  }
+
+  Boat { name: "a", length: 30.0, course: waypoints }
+}
+
+// Returns the trains that the bow sheds on the way to each waypoint after the first.
+fn bow_trains_by_leg(given: Boat) -> List<List<Train>> {
+  at_bow = shed(given, 1e9).trains.chunks(2).map(pair => pair[0])
+  List.filled_by(given.course.size - 1, leg => {
+    at_bow.filter(train => given.course[leg].time < train.born < given.course[leg + 1].time)
+  })
+}
+
+fn distance_from_line(place: Point, from: Point, to: Point) -> F64 {
+  share = (place - from).dot(to - from) / (to - from).length_squared()
+  (place - from.mix(to, share.clamp(0.0, 1.0))).length()
+}
+
+fn expect_near_its_lines(given: Boat) {
+  places = given.course.map(waypoint => waypoint.place())
+  var line_before = 0.0
+  for leg, trains in bow_trains_by_leg(given) {
+    line = (places[leg + 1] - places[leg]).length()
+    limit = max(given.length, min(line, line_before) / 10.0)
+    expect trains.is_empty() == (line == 0.0)
+    for train in trains {
+      expect distance_from_line(train.origin, places[leg], places[leg + 1]) <= limit
+    }
+
+    line_before = line
+  }
+}
+
+test "the bow stays near the lines between its waypoints" (moves: Moves) {
+  expect_near_its_lines(boat_making(moves))
+}
+
+test "the bow stays near its lines after one turn, whatever their lengths" {
+  expect_near_its_lines(boat_making([
+    Move { turn: 0, run: each(Run.short, :longer), pace: :fast },
+    Move { turn: each(10, 28, 45, 60, 90, 120), run: each(Run.all), pace: :fast },
+  ]))
+}
+
+test "waypoints up to 30 degrees apart on a circle give a round wake, for a boat of any length" {
+  (length, radius) = each((2.0, 100.0), (9.0, 400.0), (30.0, 100.0), (1000.0, 100.0))
+  apart = each(30.0, -30.0, 12.0).to_radians()
+  waypoints = List.filled_by(7, index => {
+    angle = apart * F64(index)
+    Waypoint { time: 10.0 * F64(index), x: radius * angle.cos(), y: radius * angle.sin() }
+  })
+
+  // It takes two legs to learn of the turn.
+  for trains in bow_trains_by_leg(Boat { name: "a", length, course: waypoints })[2..] {
+    for train in trains {
+      expect train.origin.length().is_near(radius, radius / 1000.0)
+    }
+  }
 }
