@@ -169,3 +169,16 @@ test "waypoints up to 30 degrees apart on a circle give a round wake, for a boat
     }
   }
 }
+
+test "a boat goes bow first around two right angles, and leaves one trail of foam" {
+  dogleg = boat("a", 30.0, [(0, 0, 0), (40, 200, 0), (80, 200, 200), (120, 400, 200)])
+  pairs = shed(dogleg, 120.0).trains.chunks(2).list()
+  for step in 1..pairs.size {
+    // Foam comes from hollows, and a fresh patch is 4 m across.
+    hollow = pairs[step][1]
+    expect hollow.volume < 0.0
+    expect (hollow.origin - pairs[step - 1][1].origin).length() < 2.0
+  }
+
+  expect shed(dogleg, 80.0).hull.heading.y > 15.0.to_radians().cos()
+}
