@@ -182,3 +182,67 @@ test "a boat goes bow first around two right angles, and leaves one trail of foa
 
   expect shed(dogleg, 80.0).hull.heading.y > 15.0.to_radians().cos()
 }
+
+// Returns whether the course turns by over 120 degrees onto each leg, as measured on a chart.
+fn reversals(moves: [Move]) -> List<Bool> {
+  List.filled_by(moves.size, leg => {
+    has_moved = moves[..leg].any(move => move.run is not :wait)
+    has_moved and moves[leg].run is not :wait and moves[leg].turn.abs() > 120
+  })
+}
+
+// A bow that's moving ahead heaps up the water. Once it does, only a reversal may stop that.
+fn expect_astern_only_after_reversals(moves: [Move]) {
+  var may_be_astern = false
+  for leg, trains in bow_trains_by_leg(boat_making(moves)) {
+    if reversals(moves)[leg] { may_be_astern = true }
+    for train in trains {
+      if train.volume > 0.0 { may_be_astern = false }
+      expect train.volume > 0.0 or may_be_astern
+    }
+  }
+}
+
+fn expect_corners_only_at_reversals(moves: [Move]) {
+  given = boat_making(moves)
+  var arriving: Point? = none
+  for leg, move in moves {
+    if move.run is :wait { continue }
+    (from, to) = (given.course[leg], given.course[leg + 1])
+    instant = (to.time - from.time) * 1e-6
+    leaving = shed(given, from.time + instant).hull.bow - from.place()
+    if arriving is some(before) and not reversals(moves)[leg] {
+      expect before.cross(leaving).atan2(before.dot(leaving)).abs() < 0.01
+    }
+
+    arriving = to.place() - shed(given, to.time - instant).hull.bow
+  }
+}
+
+test "a boat goes astern only from a turn of over 120 degrees" (moves: Moves) {
+  expect_astern_only_after_reversals(moves)
+}
+
+test "the track has a corner only at a turn of over 120 degrees" (moves: Moves) {
+  expect_corners_only_at_reversals(moves)
+}
+
+test "turns of up to 120 degrees are taken smoothly and bow first, however close together" {
+  run = each(Run.nudge, :short, :fair, :long)
+  turns = each([90, -90, 90], [120, 120, 120], [120, -120, 120], [55, -120, 0])
+  waits = each(false, true)
+  var moves: List<Move> = [Move { turn: 0, run: :short, pace: :fast }]
+  for turn in turns {
+    if waits { moves.push(Move { turn: 0, run: :wait, pace: :fast }) }
+    moves.push(Move { turn, run, pace: :fast })
+  }
+
+  expect_astern_only_after_reversals(moves)
+  expect_corners_only_at_reversals(moves)
+}
+
+test "a turn of just over 120 degrees is a reversal, even out of a bend or a wait" {
+  before = Move { turn: each(0, 25), run: each(Run.wait, :long), pace: :fast }
+  moves = [Move { ..before, run: :long }, before, Move { turn: 121, run: :fair, pace: :fast }]
+  expect bow_trains_by_leg(boat_making(moves))[2][0].volume < 0.0
+}
