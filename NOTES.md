@@ -11,7 +11,7 @@
 2. Each mooring is blamed on the boat with the largest wave height there, or on none if no boat's waves there reach 5 mm.
 3. Reordering the boats in the input changes no pixel, and no word of the report.
 4. Long waves travel faster than short ones, so a wake has the angle and the spacing of a real one.
-5. A boat is at each of its waypoints at the time that I gave.
+5. A boat is at each of its waypoints at the time that I gave. Between two, its bow stays within one boat length of the straight line that joins them, or within a tenth of the shorter of that line and the one before it, if that's more.
 6. A mistake in my scene is pointed out, and never drawn as something else. My scene file is never overwritten.
 
 ## Other rules

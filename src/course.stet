@@ -17,61 +17,121 @@ pub data Waypoint is Json { time: Seconds, x: Coordinate, y: Coordinate }
 
 pub fn Waypoint.place(self) -> Point { vec2(@x, @y) }
 
+// An arc that turns by `angle` radians to the left, and then a straight run of `run` meters.
+pub data Swing { radius: F64, angle: F64, run: F64 }
+
+// A sweep is one cubic Hermite curve from end to end, which suits a straight line or a steady bend.
+// A swing gets its turning done at the start, so it stays near a line of any length.
+pub type Shape = sweep | swing(Swing)
+
 // The path between two waypoints, with the unit directions in which it starts and ends. Those are
 // zero if the boat waits in one place.
-pub data Leg { from: Waypoint, to: Waypoint, leaving: Point, arriving: Point }
+pub data Leg { from: Waypoint, to: Waypoint, leaving: Point, arriving: Point, shape: Shape }
 
 pub fn Leg.chord(self) -> Point { @to.place() - @from.place() }
 pub fn Leg.duration(self) -> F64 { @to.time - @from.time }
 pub fn Leg.is_wait(self) -> Bool { @chord().length() == 0.0 }
 
-// Returns where the bow is at a time within the leg, on a cubic Hermite curve.
+fn Swing.length(self) -> F64 { @radius * @angle.abs() + @run }
+
+fn angle_between(from: Point, to: Point) -> F64 { from.cross(to).atan2(from.dot(to)) }
+
+fn turned(direction: Point, angle: F64) -> Point {
+  direction.rotate(vec2(angle.cos(), angle.sin()))
+}
+
+// Returns where the bow is at a time within the leg.
 pub fn Leg.place_at(self, time: F64) -> Point {
   done = (time - @from.time) / @duration()
   left = 1.0 - done
-  bulge = (@leaving * left - @arriving * done) * (@chord().length() * done * left)
-  @from.place() + @chord() * (done * done * (3.0 - 2.0 * done)) + bulge
+  match @shape {
+    :sweep => {
+      bulge = (@leaving * left - @arriving * done) * (@chord().length() * done * left)
+      @from.place() + @chord() * (done * done * (3.0 - 2.0 * done)) + bulge
+    }
+    :swing(swing) => {
+      to_go = left * swing.length()
+      if to_go <= swing.run { return @to.place() - @arriving * to_go }
+      half_angle = done * swing.length() / swing.radius / 2.0
+      across_arc = turned(@leaving, half_angle.copysign(swing.angle))
+      @from.place() + across_arc * (2.0 * swing.radius * half_angle.sin())
+    }
+  }
 }
 
 // Returns a distance that the bow wouldn't exceed if it kept its top speed for the whole leg.
 pub fn Leg.length_bound(self) -> F64 {
   length = @chord().length()
-  (length + (@chord() * 3.0 - (@leaving + @arriving) * length).length()) / 2.0
+  match @shape {
+    :sweep => (length + (@chord() * 3.0 - (@leaving + @arriving) * length).length()) / 2.0
+    :swing(swing) => swing.length()
+  }
 }
 
 // A boat that has to turn more than this, in degrees, reverses in place of swinging around.
 const sharpest_turn = 120.0
 
-fn angle_between(from: Point, to: Point) -> F64 { from.cross(to).atan2(from.dot(to)) }
+// A sweep that started more degrees than this from its chord would bend too abruptly.
+const sharpest_sweep = 60.0
 
 fn straight_leg(from: Waypoint, to: Waypoint) -> Leg {
   direction = (to.place() - from.place()).normalize_or_zero()
-  Leg { from, to, leaving: direction, arriving: direction }
+  Leg { from, to, leaving: direction, arriving: direction, shape: :sweep }
+}
+
+// Reshapes a straight leg to start in another direction, and to stay within `room` of its chord.
+fn Leg.as_swing(self, leaving: Point, room: F64) -> Leg {
+  length = @chord().length()
+  bend = angle_between(leaving, @leaving)
+  (sine, cosine) = (bend.abs().sin(), bend.cos())
+
+  // The arc goes radius × (1 - cosine) from the chord. A gentle turn needn't take all the room, and
+  // with a radius of at most a quarter of the chord, the boat ends at most 30 degrees past it.
+  radius = min(0.9 * room / max(1.0 - cosine, 0.5), length / 4.0)
+
+  // The run is the tangent from the arc to the leg's end. Here x is along the chord.
+  center_to_end = vec2(length - radius * sine, -radius * cosine)
+  run = (center_to_end.length_squared() - radius * radius).sqrt()
+  past_chord = (center_to_end.y.atan2(center_to_end.x) + radius.atan2(run)).copysign(bend)
+  swing = Swing { radius, angle: bend + past_chord, run }
+  Leg { ..self, leaving, arriving: turned(@arriving, past_chord), shape: :swing(swing) }
 }
 
 // Returns the leg that carries on smoothly from this one.
-fn Leg.followed_by(self, to: Waypoint) -> Leg {
+fn Leg.followed_by(self, to: Waypoint, boat_length: F64) -> Leg {
   next = straight_leg(@to, to)
   bend = angle_between(@arriving, next.leaving)
   if @is_wait() or next.is_wait() or bend.abs() > sharpest_turn.to_radians() { return next }
 
+  // This is how far the bow may stray from the chord.
+  length = next.chord().length()
+  room = max(boat_length, min(@chord().length(), length) / 10.0)
+
+  // A sweep strays by less than 0.15 sin(bend) + 0.1 sin(past_chord) of its chord's length, so long
+  // as past_chord is the smaller angle.
+  spare = room / length - 0.15 * bend.abs().sin()
+  if spare < 0.0 or bend.abs() > sharpest_sweep.to_radians() {
+    return next.as_swing(@arriving, room)
+  }
+
   // In a steady turn, the boat ends up pointing past the chord. The heading that it starts with
   // gives one estimate of how far, and the circle through the last three waypoints gives another.
-  // Taking the smaller one lets it straighten out after a turn without weaving.
-  share = next.chord().length() / (@chord().length() + next.chord().length())
+  // Taking the smaller one lets it straighten out after a turn without weaving. Like a swing, it
+  // ends at most 30 degrees past.
+  share = length / (@chord().length() + length)
   on_circle = angle_between(@chord(), next.chord()) * share
-  past_chord = on_circle.clamp(min(bend, 0.0), max(bend, 0.0))
-  arriving = next.arriving.rotate(vec2(past_chord.cos(), past_chord.sin()))
-  Leg { ..next, leaving: @arriving, arriving }
+  most = min(spare / 0.1, 0.5).asin()
+  past_chord = on_circle.clamp(min(bend, 0.0), max(bend, 0.0)).clamp(-most, most)
+  Leg { ..next, leaving: @arriving, arriving: turned(next.arriving, past_chord) }
 }
 
 // Returns the legs between waypoints whose times rise.
-pub fn legs(waypoints: [Waypoint]) -> List<Leg> {
+pub fn legs(waypoints: [Waypoint], boat_length: F64) -> List<Leg> {
   var all = List<Leg>()
   for index in 1..waypoints.size {
     to = waypoints[index]
     all.push(match all.last() {
-      some(previous) => previous.followed_by(to)
+      some(previous) => previous.followed_by(to, boat_length)
       none => straight_leg(waypoints[index - 1], to)
     })
   }

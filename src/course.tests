@@ -1,3 +1,5 @@
+const boat_length = 5.0
+
 data Move { seconds: u8, east: i8, north: i8 }
 
 fn course_of(moves: [Move]) -> List<Waypoint> {
@@ -22,8 +24,8 @@ fn Leg.place_after(self, tenths: Int) -> Point {
 
 test "a boat is at each waypoint at its time" (moves: List<Move>) {
   waypoints = course_of(moves)
-  expect legs(waypoints).size == moves.size
-  for index, leg in legs(waypoints) {
+  expect legs(waypoints, boat_length).size == moves.size
+  for index, leg in legs(waypoints, boat_length) {
     for waypoint in waypoints[index..index + 2] {
       expect leg.place_at(waypoint.time) == waypoint.place()
     }
@@ -31,14 +33,30 @@ test "a boat is at each waypoint at its time" (moves: List<Move>) {
 }
 
 test "later waypoints don't bend earlier legs" (moves: List<Move>, later: List<Move>) {
-  expect legs(course_of(moves + later))[..moves.size] == legs(course_of(moves))
+  expect legs(course_of(moves + later), boat_length)[..moves.size]
+    == legs(course_of(moves), boat_length)
 }
 
 test "the bow is never faster than the leg's bound" (moves: List<Move>) {
-  for leg in legs(course_of(moves)) {
+  for leg in legs(course_of(moves), boat_length) {
     for tenth in 0..10 {
       distance = (leg.place_after(tenth + 1) - leg.place_after(tenth)).length()
       expect distance <= leg.length_bound() / 10.0 + 1e-9
+    }
+  }
+}
+
+test "a leg has no jump or corner along its way" (moves: List<Move>) {
+  for leg in legs(course_of(moves), boat_length).filter(leg => not leg.is_wait()) {
+    places = List.filled_by(1001, step => {
+      leg.place_at(leg.from.time + leg.duration() * F64(step) / 1000.0)
+    })
+
+    // No curve is tighter than this radius.
+    tightest = min(boat_length / 3.0, leg.chord().length() / 6.0)
+    for step in 2..places.size {
+      (before, after) = (places[step - 1] - places[step - 2], places[step] - places[step - 1])
+      expect (after - before).length() <= before.length_squared() / tightest
     }
   }
 }
@@ -50,7 +68,7 @@ test "waypoints on a circle give a circle, and the boat then runs straight" {
   })
 
   waypoints.push(Waypoint { time: 160.0, x: -100.0, y: -500.0 })
-  all = legs(waypoints)
+  all = legs(waypoints, boat_length)
   for tenth in 0..10 {
     // It takes two legs to learn of the turn.
     for leg in all[2..6] { expect leg.place_after(tenth).length().is_near(100.0, 0.1) }
@@ -59,11 +77,14 @@ test "waypoints on a circle give a circle, and the boat then runs straight" {
 }
 
 test "a boat that waits stays put, and one that reverses doesn't overshoot" {
-  all = legs(course_of([
-    Move { seconds: 9, east: 50, north: 0 },
-    Move { seconds: 9, east: -50, north: 0 },
-    Move { seconds: 9, east: 0, north: 0 },
-  ]))
+  all = legs(
+    course_of([
+      Move { seconds: 9, east: 50, north: 0 },
+      Move { seconds: 9, east: -50, north: 0 },
+      Move { seconds: 9, east: 0, north: 0 },
+    ]),
+    boat_length,
+  )
   for tenth in 0..10 {
     expect all[1].place_after(tenth).x <= 50.0
     expect all[2].place_after(tenth) == vec2(0.0, 0.0)

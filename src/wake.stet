@@ -68,7 +68,7 @@ pub fn shed(boat: Boat, now: F64) -> Wake {
     every train in result.trains { not (train.born > now) }
   }
 
-  legs = course.legs(boat.course)
+  legs = course.legs(boat.course, boat.length)
 
   // A boat that hasn't moved yet points along its first move, if that has begun, or else east.
   first_move = legs.first_where(leg => leg.from.time <= now and not leg.is_wait())
