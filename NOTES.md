@@ -12,11 +12,14 @@
 3. Reordering the boats in the input changes no pixel, and no word of the report.
 4. Long waves travel faster than short ones, so a wake has the angle and the spacing of a real one.
 5. A boat is at each of its waypoints at the time that I gave. Between two, its bow stays within one boat length of the straight line that joins them, or within a tenth of the shorter of that line and the one before it, if that's more.
-6. A mistake in my scene is pointed out, and never drawn as something else. My scene file is never overwritten.
+6. A boat reverses only where my course turns by more than 120 degrees, measured between the straight lines into and out of a waypoint. Everywhere else its track has no corner.
+7. A mistake in my scene is pointed out, and never drawn as something else. My scene file is never overwritten.
 
 ## Other rules
 - A boat appears at its first waypoint's time, already under way, and stays at its last waypoint afterward. Starting, stopping and sudden changes of speed send out rings.
-- A boat that has to turn more than 120 degrees at one waypoint reverses there, and goes astern until its hull swings around.
+- A boat that reverses goes astern until its hull swings around.
+- In a turn of less than about half a boat's length in radius, the stern skids outward so that the bow still leads.
+- The turn at a wait is between the lines before and after it. The line after a wait has no line before it, so the bow stays within one boat length of it.
 - A boat that waits sheds nothing. If its course begins with a wait, it points east until it moves.
 - A wave height is for one boat alone, from its highest crest to its lowest trough in the whole record. Boats under 5 mm aren't listed or charted.
 - Waves fade out completely in 100 × sqrt(length / g) seconds, which is about three minutes for a 30 m boat.

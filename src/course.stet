@@ -59,6 +59,22 @@ pub fn Leg.place_at(self, time: F64) -> Point {
   }
 }
 
+// Returns the unit direction in which the bow is moving, or zero if it's waiting.
+pub fn Leg.direction_at(self, time: F64) -> Point {
+  done = (time - @from.time) / @duration()
+  left = 1.0 - done
+  match @shape {
+    :sweep => {
+      ends = @leaving * (left * (left - 2.0 * done)) + @arriving * (done * (done - 2.0 * left))
+      (@chord() * (6.0 * done * left) + ends * @chord().length()).normalize_or_zero()
+    }
+    :swing(swing) => {
+      if left * swing.length() <= swing.run { return @arriving }
+      turned(@leaving, (done * swing.length() / swing.radius).copysign(swing.angle))
+    }
+  }
+}
+
 // Returns a distance that the bow wouldn't exceed if it kept its top speed for the whole leg.
 pub fn Leg.length_bound(self) -> F64 {
   length = @chord().length()
@@ -68,8 +84,11 @@ pub fn Leg.length_bound(self) -> F64 {
   }
 }
 
-// A boat that has to turn more than this, in degrees, reverses in place of swinging around.
+// A boat reverses where one chord turns from the last by more than this, in degrees.
 const sharpest_turn = 120.0
+
+// An angle of less than this many radians is only the rounding of the waypoints' coordinates.
+const rounding = 1e-6
 
 // A sweep that started more degrees than this from its chord would bend too abruptly.
 const sharpest_sweep = 60.0
@@ -97,15 +116,26 @@ fn Leg.as_swing(self, leaving: Point, room: F64) -> Leg {
   Leg { ..self, leaving, arriving: turned(@arriving, past_chord), shape: :swing(swing) }
 }
 
-// Returns the leg that carries on smoothly from this one.
-fn Leg.followed_by(self, to: Waypoint, boat_length: F64) -> Leg {
-  next = straight_leg(@to, to)
-  bend = angle_between(@arriving, next.leaving)
-  if @is_wait() or next.is_wait() or bend.abs() > sharpest_turn.to_radians() { return next }
+// Reshapes the straight leg `next` to carry on smoothly from this one, the last that moved.
+fn Leg.followed_by(self, next: Leg, boat_length: F64) -> Leg {
+  turn = angle_between(@chord(), next.chord())
+  if turn.abs() > sharpest_turn.to_radians() + rounding { return next }
 
-  // This is how far the bow may stray from the chord.
+  // The boat may have arrived pointing past its chord, so it has more or less than `turn` to do.
+  bend = angle_between(@arriving, next.leaving)
+
+  // A hull going astern magnifies any rounding, so a boat that goes straight on after a wait sets
+  // off exactly along its chord.
+  has_waited = next.from.time > @to.time
+  if has_waited and bend.abs() < rounding { return next }
+
+  // This is how far the bow may stray from the chord. A wait counts as a chord of no length.
   length = next.chord().length()
-  room = max(boat_length, min(@chord().length(), length) / 10.0)
+  room = if has_waited {
+    boat_length
+  } else {
+    max(boat_length, min(@chord().length(), length) / 10.0)
+  }
 
   // A sweep strays by less than 0.15 sin(bend) + 0.1 sin(past_chord) of its chord's length, so long
   // as past_chord is the smaller angle.
@@ -119,7 +149,7 @@ fn Leg.followed_by(self, to: Waypoint, boat_length: F64) -> Leg {
   // Taking the smaller one lets it straighten out after a turn without weaving. Like a swing, it
   // ends at most 30 degrees past.
   share = length / (@chord().length() + length)
-  on_circle = angle_between(@chord(), next.chord()) * share
+  on_circle = turn * share
   most = min(spare / 0.1, 0.5).asin()
   past_chord = on_circle.clamp(min(bend, 0.0), max(bend, 0.0)).clamp(-most, most)
   Leg { ..next, leaving: @arriving, arriving: turned(next.arriving, past_chord) }
@@ -127,13 +157,15 @@ fn Leg.followed_by(self, to: Waypoint, boat_length: F64) -> Leg {
 
 // Returns the legs between waypoints whose times rise.
 pub fn legs(waypoints: [Waypoint], boat_length: F64) -> List<Leg> {
-  var all = List<Leg>()
+  var all = List<Leg>(), last_move: Leg? = none
   for index in 1..waypoints.size {
-    to = waypoints[index]
-    all.push(match all.last() {
-      some(previous) => previous.followed_by(to, boat_length)
-      none => straight_leg(waypoints[index - 1], to)
-    })
+    var leg = straight_leg(waypoints[index - 1], waypoints[index])
+    if not leg.is_wait() {
+      if last_move is some(previous) { leg = previous.followed_by(leg, boat_length) }
+      last_move = leg
+    }
+
+    all.push(leg)
   }
 
   all

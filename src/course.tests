@@ -18,9 +18,8 @@ fn course_of(moves: [Move]) -> List<Waypoint> {
   waypoints
 }
 
-fn Leg.place_after(self, tenths: Int) -> Point {
-  @place_at(@from.time + @duration() * F64(tenths) / 10.0)
-}
+fn Leg.time_after(self, tenths: Int) -> F64 { @from.time + @duration() * F64(tenths) / 10.0 }
+fn Leg.place_after(self, tenths: Int) -> Point { @place_at(@time_after(tenths)) }
 
 test "a boat is at each waypoint at its time" (moves: List<Move>) {
   waypoints = course_of(moves)
@@ -41,7 +40,8 @@ test "the bow is never faster than the leg's bound" (moves: List<Move>) {
   for leg in legs(course_of(moves), boat_length) {
     for tenth in 0..10 {
       distance = (leg.place_after(tenth + 1) - leg.place_after(tenth)).length()
-      expect distance <= leg.length_bound() / 10.0 + 1e-9
+      share = (leg.time_after(tenth + 1) - leg.time_after(tenth)) / leg.duration()
+      expect distance <= leg.length_bound() * share + 1e-9
     }
   }
 }
@@ -57,6 +57,16 @@ test "a leg has no jump or corner along its way" (moves: List<Move>) {
     for step in 2..places.size {
       (before, after) = (places[step - 1] - places[step - 2], places[step] - places[step - 1])
       expect (after - before).length() <= before.length_squared() / tightest
+    }
+  }
+}
+
+test "a leg's direction is the way that the bow is moving" (moves: List<Move>) {
+  for leg in legs(course_of(moves), boat_length) {
+    for tenth in 0..10 {
+      time = leg.time_after(tenth)
+      step = leg.place_at(time + leg.duration() * 1e-6) - leg.place_at(time)
+      expect (step.normalize_or_zero() - leg.direction_at(time)).length() < 1e-3
     }
   }
 }

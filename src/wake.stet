@@ -26,11 +26,26 @@ const stern_share = 0.6
 pub fn Hull.middle(self) -> Point { @bow - @heading * (@length / 2.0) }
 pub fn Hull.stern(self) -> Point { @bow - @heading * @length }
 
-// The hull pivots about its middle, which never slips sideways. So in a steady turn the stern
-// follows the bow's track, and a boat whose course doubles back goes astern.
-fn Hull.move_to(edit self, bow: Point) {
+// A hull going ahead points within 60 degrees of the way that its bow moves. This is the cosine.
+const least_alignment = 0.5
+
+// Moves the bow along a leg, from where it is at one time to where it is at another.
+//
+// The hull pivots about its middle, which doesn't slip sideways. So in a steady turn the stern
+// follows the bow's track, and a boat whose course doubles back goes astern. But in a turn of less
+// than about half its length in radius, that would leave it backing too, so there it skids around.
+fn Hull.sail(edit self, leg: Leg, from: F64, to: F64) {
+  (bow, travel, before) = (leg.place_at(to), leg.direction_at(to), @heading)
   @heading = (bow - @middle()).normalize() else @heading
   @bow = bow
+  if @heading.dot(travel) >= least_alignment { return }
+
+  // A hull that's still swinging around after a reversal may lag more, but can't fall back again.
+  least = min(before.dot(leg.direction_at(from)), least_alignment)
+  if least > 0.0 and @heading.dot(travel) < least {
+    sideways = (1.0 - least * least).sqrt().copysign(travel.cross(@heading))
+    @heading = travel.rotate(vec2(least, sideways))
+  }
 }
 
 // Steps have to be short enough that even the shortest waves of two neighbors are less than a cycle
@@ -44,6 +59,7 @@ fn step_count(leg: Leg, band: Band) -> Int {
 // In each step, the bow heaps up the water that it displaces and the stern leaves a hollow.
 fn Wake.follow(edit self, leg: Leg, now: F64) {
   count = step_count(leg, @band)
+  var step_start = leg.from.time
   for step in 0..count {
     born = leg.from.time + leg.duration() * (F64(step) + 0.5) / F64(count)
     step_end = leg.from.time + leg.duration() * F64(step + 1) / F64(count)
@@ -51,15 +67,17 @@ fn Wake.follow(edit self, leg: Leg, now: F64) {
     if @trains.size >= max_trains { fail TooLong { boat: @name } }
 
     start = @hull.bow
-    @hull.move_to(leg.place_at(born))
+    @hull.sail(leg, step_start, born)
     midway = @hull
-    @hull.move_to(leg.place_at(step_end))
-    volume = (@hull.bow - start).dot(midway.heading) * section_ratio * midway.length.powi(2)
+    @hull.sail(leg, born, step_end)
+    step_start = step_end
+    headway = (@hull.bow - start).length() * leg.direction_at(born).dot(midway.heading)
+    volume = headway * section_ratio * midway.length.powi(2)
     @trains.push(Train { born, origin: midway.bow, volume })
     @trains.push(Train { born, origin: midway.stern(), volume: -stern_share * volume })
   }
 
-  @hull.move_to(leg.place_at(min(now, leg.to.time)))
+  @hull.sail(leg, step_start, min(now, leg.to.time))
 }
 
 pub fn shed(boat: Boat, now: F64) -> Wake {

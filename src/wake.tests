@@ -223,6 +223,16 @@ test "a boat goes astern only from a turn of over 120 degrees" (moves: Moves) {
   expect_astern_only_after_reversals(moves)
 }
 
+test "a boat that's swinging around after a reversal doesn't back again at a small, sharp turn" {
+  expect_astern_only_after_reversals([
+    Move { turn: 0, run: :nudge, pace: :fast },
+    Move { turn: 7, run: :long, pace: :slow },
+    Move { turn: 10, run: :longer, pace: :fast },
+    Move { turn: -180, run: :fair, pace: :fast },
+    Move { turn: 91, run: :nudge, pace: :fast },
+  ])
+}
+
 test "the track has a corner only at a turn of over 120 degrees" (moves: Moves) {
   expect_corners_only_at_reversals(moves)
 }
