@@ -1,6 +1,8 @@
 import shading { black }
 import vectors { vec2 }
+import ./course { Waypoint }
 import ./helpers { boat }
+import ./scene { Boat }
 import ./wake { shed }
 
 // Returns how bright the foam alone is in each pixel, row by row.
@@ -39,4 +41,30 @@ test "close behind a boat, the foam isn't made of squares" {
   wake = shed(boat("Belle", 30.0, [(0, 0, 0), (40, 200, 0)]), 40.0)
   frame = Frame { center: vec2(150.0, 0.0), pixel: 80.0 / 900.0, width: 450, height: 100 }
   expect alignment(foam_in(wake, 40.0, frame), 4) < 0.1
+}
+
+type PixelsPerBoat = Int where 200 <= it <= 400
+
+test "foam shows no grid at any angle, for any boat, place and close view" (
+  size: u8,
+  east: i32,
+  north: i32,
+  zoom: PixelsPerBoat,
+) {
+  length = [0.1, 7.0, 30.0, 1000.0][Int(size) % 4]
+  end = vec2(F64(east), F64(north)) * (1.0 / 32.0)
+  now = 12.0 * (length / 9.81).sqrt()
+  course = [
+    Waypoint { time: 0.0, x: end.x - 6.0 * length, y: end.y },
+    Waypoint { time: now, x: end.x, y: end.y },
+  ]
+  frame = Frame {
+    center: end - vec2(3.0 * length, 0.0),
+    pixel: length / F64(zoom),
+    width: 4 * zoom,
+    height: zoom / 5,
+  }
+
+  rows = foam_in(shed(Boat { name: "a", length, course }, now), now, frame)
+  for directions in [4, 6] { expect alignment(rows, directions) < 0.1 }
 }
