@@ -1,5 +1,4 @@
 import shading { black }
-import vectors { vec2 }
 import ./course { Waypoint }
 import ./helpers { boat }
 import ./scene { Boat }
