@@ -1,10 +1,7 @@
 # Notes
 
 ## Open questions
-- **Should a mooring's record run past the moment of the picture?** It doesn't now: the picture and the report describe the same moment, so waves still on their way aren't counted. A later `--at` counts them.
-- **When is a mooring blamed on no boat?** When no boat's waves there reach 5 mm. Lower ones run far ahead of a wake, over water that looks calm.
-- **Who is blamed in a tie?** Heights are compared in whole millimeters, as they're printed. The name that sorts first is blamed, and the report names the others as tied.
-- **Does the river have banks or a bed?** The spec gives neither, so the water is deep, still and open. Nothing reflects a wave.
+- **Which lines count at a wait?** The turn there is taken between the lines before and after the wait, and is a smooth curve unless it's over 120 degrees. For the limit on straying, the wait itself is taken as "the line before", so after a wait the bow stays within one boat length of its line.
 
 ## Rules that must always hold
 1. A boat makes no waves from parts of its course that it hasn't reached yet.
@@ -16,10 +13,13 @@
 7. A mistake in my scene is pointed out, and never drawn as something else. My scene file is never overwritten.
 
 ## Other rules
+- A mooring's record stops at the moment shown, so waves still on their way aren't counted.
+- Heights are compared in whole millimeters, as they're printed. In a tie, the name that sorts first is blamed, and the report names the others as tied.
+- The water is deep, still and open. Nothing reflects a wave.
 - A boat appears at its first waypoint's time, already under way, and stays at its last waypoint afterward. Starting, stopping and sudden changes of speed send out rings.
 - A boat that reverses goes astern until its hull swings around.
+- A boat that swings wide goes a little faster on that leg, so as to be on time.
 - In a turn of less than about half a boat's length in radius, the stern skids outward so that the bow still leads.
-- The turn at a wait is between the lines before and after it. The line after a wait has no line before it, so the bow stays within one boat length of it.
 - A boat that waits sheds nothing. If its course begins with a wait, it points east until it moves.
 - A wave height is for one boat alone, from its highest crest to its lowest trough in the whole record. Boats under 5 mm aren't listed or charted.
 - Waves fade out completely in 100 × sqrt(length / g) seconds, which is about three minutes for a 30 m boat.
