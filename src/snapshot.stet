@@ -2,7 +2,7 @@
 // nothing can depend on the boats' order in the file, or on the waypoints that are left out here.
 part snapshot_lemmas
 
-import ./scene { Boat, Course, Mooring, Scene, Sun, View }
+import ./scene { Boat, Course, Fleet, Mooring, Scene, Sun, View }
 
 // `boats` has those that have set out, in order of name, each with only its course so far.
 pub data Snapshot { now: F64, sun: Sun, view: View?, moorings: List<Mooring>, boats: List<Boat> }
@@ -14,6 +14,9 @@ fn course_so_far(waypoints: Course, now: F64) -> Course {
 }
 
 fn boat_so_far(boat: Boat, now: F64) -> Boat? {
+  claim (result is none) == (boat.course[0].time > now)
+  claim if result is some(kept) { is_boat_so_far(kept, boat, now) }
+
   if boat.course[0].time > now { return none }
   Boat { ..boat, course: course_so_far(boat.course, now) }
 }
@@ -21,14 +24,41 @@ fn boat_so_far(boat: Boat, now: F64) -> Boat? {
 // A sum of floats depends on its order, and so does which of two hulls is drawn on top.
 fn in_name_order(boats: [Boat]) -> List<Boat> { boats.sorted_by(boat => boat.name[..]) }
 
+// `kept` has the boat's name and length, and the start of its course. That has every leg that the
+// boat has begun.
+pub spec fn is_boat_so_far(kept: Boat, boat: Boat, now: F64) -> Bool {
+  kept.name == boat.name
+    and identical(kept.length, boat.length)
+    and kept.course.size <= boat.course.size
+    and every index in 0..kept.course.size { identical(kept.course[index], boat.course[index]) }
+    and every index in 1..boat.course.size {
+      if boat.course[index - 1].time < now { index < kept.course.size }
+    }
+}
+
 pub fn Snapshot.of(given: Scene, now: F64) -> Snapshot {
-  // No boat that has set out is lost.
+  claim identical(result.now, now) and identical(result.moorings, given.moorings)
+  claim identical(result.sun, given.sun) and identical(result.view, given.view)
+
+  // No boat that has set out is lost, and nor is its length or any of its course so far.
   claim every boat in given.boats {
     if boat.course[0].time <= now {
-      any kept in result.boats { kept.name == boat.name }
+      any kept in result.boats { is_boat_so_far(kept, boat, now) }
     }
   }
 
+  // There are no other boats, and none is there twice.
+  claim every kept in result.boats {
+    any boat in given.boats {
+      not (boat.course[0].time > now) and is_boat_so_far(kept, boat, now)
+    }
+  }
+
+  claim every later in 0..result.boats.size {
+    every earlier in 0..later { result.boats[earlier].name < result.boats[later].name }
+  }
+
+  proof kept_boats_are_given(given.boats, now)
   boats = in_name_order(given.boats.filter_map(boat => boat_so_far(boat, now)))
   Snapshot { now, sun: given.sun, view: given.view, moorings: given.moorings, boats }
 }

@@ -38,3 +38,51 @@ proof fn sorted_boats_agree(a: Scene, b: Scene, now: F64) {
   prove names_identify(a.boats)
   name_order_is_unique(first, second)
 }
+
+spec fn names_are_distinct(boats: [Boat]) -> Bool {
+  every later in 0..boats.size {
+    every earlier in 0..later { boats[earlier].name != boats[later].name }
+  }
+}
+
+proof fn names_stay_distinct(boats: [Boat], now: F64) {
+  require names_are_distinct(boats)
+
+  claim names_are_distinct(boats.filter_map(boat => boat_so_far(boat, now)))
+
+  if boats.size > 0 {
+    others = boats[..boats.size - 1]
+    names_stay_distinct(others, now)
+    prove every kept in others.filter_map(boat => boat_so_far(boat, now)) {
+      kept.name != boats[boats.size - 1].name
+    }
+  }
+}
+
+proof fn kept_boats_are_given(boats: Fleet, now: F64) {
+  spec started = boats.filter_map(boat => boat_so_far(boat, now))
+  spec sorted = in_name_order(started)
+  claim every kept in sorted {
+    any boat in boats {
+      not (boat.course[0].time > now) and is_boat_so_far(kept, boat, now)
+    }
+  }
+
+  claim every later in 0..sorted.size {
+    every earlier in 0..later { sorted[earlier].name < sorted[later].name }
+  }
+
+  prove every kept in started {
+    any boat in boats { identical(boat_so_far(boat, now), some(kept)) }
+  }
+
+  prove every kept in sorted {
+    any other in started { identical(other, kept) }
+  }
+
+  names_stay_distinct(boats, now)
+  permutation_distinct(sorted, started, boat => boat.name[..])
+  prove every later in 0..sorted.size {
+    every earlier in 0..later { sorted[earlier].name != sorted[later].name }
+  }
+}
