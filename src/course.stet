@@ -118,6 +118,9 @@ fn Leg.as_swing(self, leaving: Point, room: F64) -> Leg {
 
 // Reshapes the straight leg `next` to carry on smoothly from this one, the last that moved.
 fn Leg.followed_by(self, next: Leg, boat_length: F64) -> Leg {
+  claim identical(result.from, next.from) and identical(result.to, next.to)
+  claim if sets_off_straight(next) { carries_on(self, result) }
+
   turn = angle_between(@chord(), next.chord())
   if turn.abs() > sharpest_turn.to_radians() + rounding { return next }
 
@@ -155,16 +158,66 @@ fn Leg.followed_by(self, next: Leg, boat_length: F64) -> Leg {
   Leg { ..next, leaving: @arriving, arriving: turned(next.arriving, past_chord) }
 }
 
+// The angle between two directions, in radians, whichever way it turns.
+spec fn angle_apart(a: Point, b: Point) -> F64 { a.cross(b).atan2(a.dot(b)).abs() }
+
+spec fn line_of(leg: Leg) -> Point { vec2(leg.to.x - leg.from.x, leg.to.y - leg.from.y) }
+spec fn moves(leg: Leg) -> Bool { line_of(leg).length() != 0.0 }
+
+spec fn sets_off_straight(leg: Leg) -> Bool {
+  leg.shape is :sweep
+    and identical(leg.leaving, line_of(leg).normalize_or_zero())
+    and identical(leg.arriving, leg.leaving)
+}
+
+// Where the lines turn by over 120 degrees, the boat reverses straight down the new one. Anywhere
+// else it sets off the way that it arrived. A millionth of a radian is allowed for rounding.
+spec fn carries_on(before: Leg, after: Leg) -> Bool {
+  if angle_apart(line_of(before), line_of(after)) > 120.0.to_radians() + 1e-6 {
+    sets_off_straight(after)
+  } else {
+    identical(after.leaving, before.arriving)
+      or (after.from.time > before.to.time and angle_apart(before.arriving, after.leaving) < 1e-6)
+  }
+}
+
+// `earlier` has the legs before this one. Any waits among them are passed over.
+spec fn sets_off_well(earlier: [Leg], leg: Leg) -> Bool {
+  if moves(leg) and last_move_in(earlier) is some(before) {
+    carries_on(before, leg)
+  } else {
+    sets_off_straight(leg)
+  }
+}
+
+spec fn last_move_in(all: [Leg]) -> Leg? {
+  last = all.last() else return none
+  if moves(last) { last } else { last_move_in(all[..all.size - 1]) }
+}
+
 // Returns the legs between waypoints whose times rise.
 pub fn legs(waypoints: [Waypoint], boat_length: F64) -> List<Leg> {
+  // The legs join the waypoints in order, and leave none out.
+  claim result.size == max(waypoints.size - 1, 0)
+  claim every index, leg in result {
+    identical(leg.from, waypoints[index]) and identical(leg.to, waypoints[index + 1])
+  }
+
+  // Each leg that moves carries on from the last one that did, whatever waits come between.
+  claim every index, leg in result { sets_off_well(result[..index], leg) }
+
   var all = List<Leg>(), last_move: Leg? = none
   for index in 1..waypoints.size {
+    invariant identical(last_move, last_move_in(all))
+    invariant every at, leg in all { sets_off_well(all[..at], leg) }
+
     var leg = straight_leg(waypoints[index - 1], waypoints[index])
     if not leg.is_wait() {
       if last_move is some(previous) { leg = previous.followed_by(leg, boat_length) }
       last_move = leg
     }
 
+    prove sets_off_well(all, leg)
     all.push(leg)
   }
 
