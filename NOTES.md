@@ -20,7 +20,7 @@
 - A boat that reverses goes astern until its hull swings around.
 - A boat that swings wide goes a little faster on that leg, so as to be on time.
 - In a turn of less than about half a boat's length in radius, the stern skids outward so that the bow still leads.
-- A boat that waits sheds nothing. If its course begins with a wait, it points east until it moves.
+- A boat that waits sheds nothing, and a move of under 1e-100 m counts as a wait. If its course begins with a wait, it points east until it moves.
 - A wave height is for one boat alone, from its highest crest to its lowest trough in the whole record. Boats under 5 mm aren't listed or charted.
 - Waves fade out completely in 100 × sqrt(length / g) seconds, which is about three minutes for a 30 m boat.
 - Slopes are exaggerated so that faint waves show, and a sun above 50 degrees shades as if it were at 50. Waves that are too fine for the pixels are left out of the picture, but not out of the records.

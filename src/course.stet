@@ -28,9 +28,13 @@ pub type Shape = sweep | swing(Swing)
 // zero if the boat waits in one place.
 pub data Leg { from: Waypoint, to: Waypoint, leaving: Point, arriving: Point, shape: Shape }
 
+// A move of fewer meters than this is a wait. The square of a much shorter one would underflow, and
+// its direction wouldn't be a unit vector.
+const least_move = 1e-100
+
 pub fn Leg.chord(self) -> Point { @to.place() - @from.place() }
 pub fn Leg.duration(self) -> F64 { @to.time - @from.time }
-pub fn Leg.is_wait(self) -> Bool { @chord().length() == 0.0 }
+pub fn Leg.is_wait(self) -> Bool { @chord().length() < least_move }
 
 fn Swing.length(self) -> F64 { @radius * @angle.abs() + @run }
 
@@ -94,7 +98,8 @@ const rounding = 1e-6
 const sharpest_sweep = 60.0
 
 fn straight_leg(from: Waypoint, to: Waypoint) -> Leg {
-  direction = (to.place() - from.place()).normalize_or_zero()
+  chord = to.place() - from.place()
+  direction = if chord.length() < least_move { vec2(0.0, 0.0) } else { chord.normalize_or_zero() }
   Leg { from, to, leaving: direction, arriving: direction, shape: :sweep }
 }
 
@@ -162,12 +167,11 @@ fn Leg.followed_by(self, next: Leg, boat_length: F64) -> Leg {
 spec fn angle_apart(a: Point, b: Point) -> F64 { a.cross(b).atan2(a.dot(b)).abs() }
 
 spec fn line_of(leg: Leg) -> Point { vec2(leg.to.x - leg.from.x, leg.to.y - leg.from.y) }
-spec fn moves(leg: Leg) -> Bool { line_of(leg).length() != 0.0 }
+spec fn moves(leg: Leg) -> Bool { not (line_of(leg).length() < 1e-100) }
 
 spec fn sets_off_straight(leg: Leg) -> Bool {
-  leg.shape is :sweep
-    and identical(leg.leaving, line_of(leg).normalize_or_zero())
-    and identical(leg.arriving, leg.leaving)
+  along = if moves(leg) { line_of(leg).normalize_or_zero() } else { vec2(0.0, 0.0) }
+  leg.shape is :sweep and identical(leg.leaving, along) and identical(leg.arriving, along)
 }
 
 // Where the lines turn by over 120 degrees, the boat reverses straight down the new one. Anywhere

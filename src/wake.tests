@@ -256,3 +256,17 @@ test "a turn of just over 120 degrees is a reversal, even out of a bend or a wai
   moves = [Move { ..before, run: :long }, before, Move { turn: 121, run: :fair, pace: :fast }]
   expect bow_trains_by_leg(boat_making(moves))[2][0].volume < 0.0
 }
+
+test "a move too small to square doesn't stretch the hull, or make the boat jump on its next leg" {
+  waypoints = [
+    Waypoint { time: 0.0, x: 0.0, y: 0.0 },
+    Waypoint { time: 1.0, x: each(1e-200, 2.7e-162, 1e-161, 1e-99), y: 0.0 },
+    Waypoint { time: 41.0, x: 0.0, y: 200.0 },
+  ]
+  given = Boat { name: "a", length: 30.0, course: waypoints }
+  expect shed(given, 0.0).hull.heading.length().is_near(1.0, 1e-9)
+  trains = bow_trains_by_leg(given)[1]
+  for step in 1..trains.size {
+    expect (trains[step].origin - trains[step - 1].origin).length() < 1.0
+  }
+}
