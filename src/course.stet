@@ -4,6 +4,7 @@
 // future would show in the wake. Here a leg's shape depends only on its own end and on the
 // waypoints before that.
 import json { Json }
+import math { tau }
 import vectors { Vec2, vec2 }
 
 // A place in meters, or a direction. x runs east, and y runs north.
@@ -17,8 +18,13 @@ pub data Waypoint is Json { time: Seconds, x: Coordinate, y: Coordinate }
 
 pub fn Waypoint.place(self) -> Point { vec2(@x, @y) }
 
+// A unit vector, give or take its rounding, or else zero. Proofs can't follow sines and cosines, so
+// this range and a Swing's are checked as each leg is made.
+pub type Direction = Point where it.x.abs() <= 1.001 and it.y.abs() <= 1.001
+
 // An arc that turns by `angle` radians to the left, and then a straight run of `run` meters.
 pub data Swing { radius: F64, angle: F64, run: F64 }
+  where 0.0 < radius <= 1e9 and angle.abs() <= tau and 0.0 <= run <= 1e9
 
 // A sweep is one cubic Hermite curve from end to end, which suits a straight line or a steady bend.
 // A swing gets its turning done at the start, so it stays near a line of any length.
@@ -26,7 +32,7 @@ pub type Shape = sweep | swing(Swing)
 
 // The path between two waypoints, with the unit directions in which it starts and ends. Those are
 // zero if the boat waits in one place.
-pub data Leg { from: Waypoint, to: Waypoint, leaving: Point, arriving: Point, shape: Shape }
+pub data Leg { from: Waypoint, to: Waypoint, leaving: Direction, arriving: Direction, shape: Shape }
 
 // A move of fewer meters than this is a wait. The square of a much shorter one would underflow, and
 // its direction wouldn't be a unit vector.
@@ -46,15 +52,33 @@ fn turned(direction: Point, angle: F64) -> Point {
 
 // Returns where the bow is at a time within the leg.
 pub fn Leg.place_at(self, time: F64) -> Point {
+  // The bow is within a micrometer of the waypoint at its time.
+  spec is_due = @from.time < @to.time and time == @to.time
+  claim if is_due {
+    (result.x - @to.x).abs() <= 1e-6 and (result.y - @to.y).abs() <= 1e-6
+  }
+
   done = (time - @from.time) / @duration()
   left = 1.0 - done
+  prove if is_due { done == 1.0 and left == 0.0 }
   match @shape {
     :sweep => {
+      prove @chord().length() <= 1e9
       bulge = (@leaving * left - @arriving * done) * (@chord().length() * done * left)
+      prove if is_due { bulge.x.abs() <= 1e-9 and bulge.y.abs() <= 1e-9 }
+      prove if is_due { done * done * (3.0 - 2.0 * done) == 1.0 }
+      proof {
+        whole_chord_arrives(@from.x, @to.x, done * done * (3.0 - 2.0 * done), bulge.x)
+        whole_chord_arrives(@from.y, @to.y, done * done * (3.0 - 2.0 * done), bulge.y)
+      }
+
       @from.place() + @chord() * (done * done * (3.0 - 2.0 * done)) + bulge
     }
     :swing(swing) => {
+      prove 0.0 <= swing.length() <= 1e10
       to_go = left * swing.length()
+      prove if is_due { to_go == 0.0 }
+      prove if is_due { @arriving.x * to_go == 0.0 and @arriving.y * to_go == 0.0 }
       if to_go <= swing.run { return @to.place() - @arriving * to_go }
       half_angle = done * swing.length() / swing.radius / 2.0
       across_arc = turned(@leaving, half_angle.copysign(swing.angle))
@@ -226,4 +250,12 @@ pub fn legs(waypoints: [Waypoint], boat_length: F64) -> List<Leg> {
   }
 
   all
+}
+
+proof fn whole_chord_arrives(from: F64, to: F64, share: F64, bulge: F64) {
+  require -1e8 <= from <= 1e8, -1e8 <= to <= 1e8
+
+  claim if share == 1.0 and bulge.abs() <= 1e-9 {
+    (from + (to - from) * share + bulge - to).abs() <= 1e-6
+  }
 }
