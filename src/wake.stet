@@ -1,12 +1,14 @@
 // Sails a boat along its course, and collects the wave trains that it sheds.
+part wake_lemmas
+
 import math { tau }
 import vectors { vec2 }
-import ./course { Leg, Point }
+import ./course { Direction, Leg, Point }
 import ./scene { Boat }
 import ./waves { Band, Train }
 
 // `heading` is a unit vector from the stern to the bow.
-pub data Hull { length: F64, bow: Point, heading: Point }
+pub data Hull { length: F64, bow: Point, heading: Direction }
 
 // Where a boat is now, and all that it has shed so far, oldest first.
 pub data Wake { name: Text, hull: Hull, band: Band, trains: List<Train> }
@@ -35,6 +37,8 @@ const least_alignment = 0.5
 // follows the bow's track, and a boat whose course doubles back goes astern. But in a turn of less
 // than about half its length in radius, that would leave it backing too, so there it skids around.
 fn Hull.sail(edit self, leg: Leg, from: F64, to: F64) {
+  claim identical(@bow, leg.place_at(to)) and identical(@length, old @length)
+
   (bow, travel, before) = (leg.place_at(to), leg.direction_at(to), @heading)
   @heading = (bow - @middle()).normalize() else @heading
   @bow = bow
@@ -58,9 +62,16 @@ fn step_count(leg: Leg, band: Band) -> Int {
 
 // In each step, the bow heaps up the water that it displaces and the stern leaves a hollow.
 fn Wake.follow(edit self, leg: Leg, now: F64) {
+  proved require leg.from.time < leg.to.time
+  claim identical(@hull.length, old @hull.length)
+  claim adds_along(leg, @hull.length, now, old @trains, @trains)
+
   count = step_count(leg, @band)
   var step_start = leg.from.time
   for step in 0..count {
+    invariant identical(@hull.length, old @hull.length)
+    invariant adds_along(leg, @hull.length, now, old @trains, @trains)
+
     born = leg.from.time + leg.duration() * (F64(step) + 0.5) / F64(count)
     step_end = leg.from.time + leg.duration() * F64(step + 1) / F64(count)
     if born > now or step_end > now { break }
@@ -73,17 +84,57 @@ fn Wake.follow(edit self, leg: Leg, now: F64) {
     step_start = step_end
     headway = (@hull.bow - start).length() * leg.direction_at(born).dot(midway.heading)
     volume = headway * section_ratio * midway.length.powi(2)
-    @trains.push(Train { born, origin: midway.bow, volume })
-    @trains.push(Train { born, origin: midway.stern(), volume: -stern_share * volume })
+    at_bow = Train { born, origin: midway.bow, volume }
+    at_stern = Train { born, origin: midway.stern(), volume: -stern_share * volume }
+    proof step_is_during(leg.from.time, leg.to.time, F64(step), F64(count))
+    prove is_shed_on(leg, @hull.length, at_bow, at_stern)
+    proof one_more_pair(leg, @hull.length, now, old @trains, @trains, at_bow, at_stern)
+    @trains.push(at_bow)
+    @trains.push(at_stern)
   }
 
   @hull.sail(leg, step_start, min(now, leg.to.time))
 }
 
+// The time is within the leg's own, give or take a tenth of a millisecond for rounding.
+spec fn is_during(leg: Leg, time: F64) -> Bool { leg.from.time <= time <= leg.to.time + 1e-4 }
+
+// One train is shed from where the bow was on this leg at the time, and the other from the stern, a
+// boat's length away.
+spec fn is_shed_on(leg: Leg, length: F64, at_bow: Train, at_stern: Train) -> Bool {
+  is_during(leg, at_bow.born)
+    and identical(at_bow.origin, leg.place_at(at_bow.born))
+    and identical(at_stern.born, at_bow.born)
+    and any heading: Direction { identical(at_stern.origin, at_bow.origin - heading * length) }
+}
+
+spec fn are_shed_along(legs: [Leg], length: F64, trains: [Train]) -> Bool {
+  trains.size % 2 == 0 and every pair in 0..trains.size / 2 {
+    any leg in legs {
+      is_shed_on(leg, length, trains[2 * pair], trains[2 * pair + 1])
+    }
+  }
+}
+
 pub fn shed(boat: Boat, now: F64) -> Wake {
+  claim if succeeds {
+    result.name == boat.name
+      and identical(result.hull.length, boat.length)
+      and identical(result.band, Band.of_hull(boat.length))
+  }
+
   // No train is shed later than now.
   claim if succeeds {
     every train in result.trains { not (train.born > now) }
+  }
+
+  // Nothing asks where a leg goes after now, or which way.
+  claim before Leg.place_at(_, time) { not (time > now) }
+  claim before Leg.direction_at(_, time) { not (time > now) }
+
+  // Trains come in pairs, and each pair is shed from where the boat was at the time.
+  claim if succeeds {
+    are_shed_along(course.legs(boat.course, boat.length), boat.length, result.trains)
   }
 
   legs = course.legs(boat.course, boat.length)
@@ -94,8 +145,14 @@ pub fn shed(boat: Boat, now: F64) -> Wake {
   hull = Hull { length: boat.length, bow: boat.course[0].place(), heading }
   var wake = Wake { name: boat.name, hull, band: Band.of_hull(boat.length), trains: [] }
   for leg in legs {
+    invariant identical(wake.hull.length, boat.length)
+    invariant are_shed_along(legs, boat.length, wake.trains)
+    invariant every train in wake.trains { not (train.born > now) }
+
     if leg.from.time >= now { break }
+    spec earlier = wake.trains
     wake.follow(leg, now)
+    proof one_more_leg(legs, leg, boat.length, now, earlier, wake.trains)
   }
 
   wake
