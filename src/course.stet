@@ -50,13 +50,16 @@ fn turned(direction: Point, angle: F64) -> Point {
   direction.rotate(vec2(angle.cos(), angle.sin()))
 }
 
+// A micrometer is allowed for rounding.
+pub spec fn is_at(place: Point, waypoint: Waypoint) -> Bool {
+  (place.x - waypoint.x).abs() <= 1e-6 and (place.y - waypoint.y).abs() <= 1e-6
+}
+
 // Returns where the bow is at a time within the leg.
 pub fn Leg.place_at(self, time: F64) -> Point {
-  // The bow is within a micrometer of the waypoint at its time.
+  // The bow reaches the waypoint on time.
   spec is_due = @from.time < @to.time and time == @to.time
-  claim if is_due {
-    (result.x - @to.x).abs() <= 1e-6 and (result.y - @to.y).abs() <= 1e-6
-  }
+  claim if is_due { is_at(result, @to) }
 
   done = (time - @from.time) / @duration()
   left = 1.0 - done

@@ -3,8 +3,8 @@ part wake_lemmas
 
 import math { tau }
 import vectors { vec2 }
-import ./course { Direction, Leg, Point }
-import ./scene { Boat }
+import ./course { Direction, Leg, Point, is_at }
+import ./scene { Boat, Course }
 import ./waves { Band, Train }
 
 // `heading` is a unit vector from the stern to the bow.
@@ -64,6 +64,7 @@ fn step_count(leg: Leg, band: Band) -> Int {
 fn Wake.follow(edit self, leg: Leg, now: F64) {
   proved require leg.from.time < leg.to.time
   claim identical(@hull.length, old @hull.length)
+  claim if succeeds { identical(@hull.bow, leg.place_at(min(now, leg.to.time))) }
   claim adds_along(leg, @hull.length, now, old @trains, @trains)
 
   count = step_count(leg, @band)
@@ -137,14 +138,34 @@ pub fn shed(boat: Boat, now: F64) -> Wake {
     are_shed_along(course.legs(boat.course, boat.length), boat.length, result.trains)
   }
 
+  // The boat is drawn where it is on the leg that it's sailing, and at each waypoint on time.
+  claim if succeeds {
+    every leg in course.legs(boat.course, boat.length) {
+      if leg.from.time < now < leg.to.time { identical(result.hull.bow, leg.place_at(now)) }
+    }
+  }
+
+  claim if succeeds {
+    every waypoint in boat.course {
+      if waypoint.time == now { is_at(result.hull.bow, waypoint) }
+    }
+  }
+
+  // It stays at the last one.
+  claim if succeeds and boat.course.last() is some(last) and last.time < now {
+    is_at(result.hull.bow, last)
+  }
+
   legs = course.legs(boat.course, boat.length)
+  proof legs_are_ordered(boat.course, legs)
 
   // A boat that hasn't moved yet points along its first move, if that has begun, or else east.
   first_move = legs.first_where(leg => leg.from.time <= now and not leg.is_wait())
   heading = first_move?.leaving else vec2(1.0, 0.0)
   hull = Hull { length: boat.length, bow: boat.course[0].place(), heading }
   var wake = Wake { name: boat.name, hull, band: Band.of_hull(boat.length), trains: [] }
-  for leg in legs {
+  for index, leg in legs {
+    invariant has_sailed(legs, index, now, wake.hull.bow)
     invariant identical(wake.hull.length, boat.length)
     invariant are_shed_along(legs, boat.length, wake.trains)
     invariant every train in wake.trains { not (train.born > now) }
@@ -153,6 +174,12 @@ pub fn shed(boat: Boat, now: F64) -> Wake {
     spec earlier = wake.trains
     wake.follow(leg, now)
     proof one_more_leg(legs, leg, boat.length, now, earlier, wake.trains)
+  }
+
+  prove every leg in legs {
+    if leg.from.time < now <= leg.to.time {
+      identical(wake.hull.bow, leg.place_at(min(now, leg.to.time)))
+    }
   }
 
   wake

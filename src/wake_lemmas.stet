@@ -46,3 +46,31 @@ proof fn one_more_leg(
 
   claim are_shed_along(legs, length, after)
 }
+
+proof fn times_are_ordered(waypoints: Course) {
+  claim every later in 0..waypoints.size {
+    every earlier in 0..later { waypoints[earlier].time < waypoints[later].time }
+  }
+}
+
+proof fn legs_are_ordered(waypoints: Course, legs: [Leg]) {
+  require legs.size == waypoints.size - 1
+  require every index, leg in legs {
+    identical(leg.from, waypoints[index]) and identical(leg.to, waypoints[index + 1])
+  }
+
+  claim every later in 0..legs.size {
+    every earlier in 0..later { legs[earlier].to.time <= legs[later].from.time }
+  }
+
+  times_are_ordered(waypoints)
+}
+
+// The bow is as far as it has got along the first `count` legs.
+spec fn has_sailed(legs: [Leg], count: Int, now: F64, bow: Point) -> Bool {
+  require 0 <= count <= legs.size, legs.size > 0
+
+  if count == 0 { return identical(bow, legs[0].from.place()) }
+  leg = legs[count - 1]
+  not (leg.from.time >= now) and identical(bow, leg.place_at(min(now, leg.to.time)))
+}
