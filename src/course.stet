@@ -3,6 +3,8 @@
 // An ordinary spline would bend each leg toward the waypoints that come after it, so that the
 // future would show in the wake. Here a leg's shape depends only on its own end and on the
 // waypoints before that.
+part course_lemmas
+
 import json { Json }
 import math { tau }
 import vectors { Vec2, vec2 }
@@ -255,10 +257,14 @@ pub fn legs(waypoints: [Waypoint], boat_length: F64) -> List<Leg> {
   all
 }
 
-proof fn whole_chord_arrives(from: F64, to: F64, share: F64, bulge: F64) {
-  require -1e8 <= from <= 1e8, -1e8 <= to <= 1e8
+// A course that's cut short has the same legs as far as it goes.
+pub proof fn later_waypoints_bend_nothing(start: [Waypoint], whole: [Waypoint], boat_length: F64) {
+  require 1 <= start.size <= whole.size
+  require every index in 0..start.size { identical(start[index], whole[index]) }
 
-  claim if share == 1.0 and bulge.abs() <= 1e-9 {
-    (from + (to - from) * share + bulge - to).abs() <= 1e-6
+  claim if legs(start, boat_length) returns short and legs(whole, boat_length) returns long {
+    identical(short, long[..short.size])
   }
+
+  runs_agree(start, whole, boat_length)
 }
