@@ -72,7 +72,23 @@ pub fn measure(wake: Wake, place: Point, now: F64) -> Record {
 // The highest and lowest levels, counting still water, and when the highest came.
 pub data Extremes { crest: F32 = 0.0, trough: F32 = 0.0, crest_time: F64 = 0.0 }
 
+spec fn Record.has_level(self, wanted: F32) -> Bool {
+  any spell in @spells {
+    any level in spell.levels { identical(level, wanted) }
+  }
+}
+
 pub fn Record.extremes(self) -> Extremes {
+  claim result.trough <= 0.0 <= result.crest
+
+  // No sample is above the crest or below the trough, and each of those is a sample or still water.
+  claim every spell in @spells {
+    every level in spell.levels { not (level > result.crest or level < result.trough) }
+  }
+
+  claim result.crest == 0.0 or @has_level(result.crest)
+  claim result.trough == 0.0 or @has_level(result.trough)
+
   var found = Extremes { crest_time: @spells.first()?.start else 0.0 }
   for spell in @spells {
     for sample, level in spell.levels {
@@ -89,6 +105,10 @@ pub fn Record.extremes(self) -> Extremes {
 
 // The wave height, from the highest crest to the lowest trough, to the nearest millimeter.
 pub fn Extremes.height_mm(self) -> Size {
+  claim if 0.0 <= @crest <= 1000.0 and -1000.0 <= @trough <= 0.0 {
+    (F64(result) - F64(@crest - @trough) * 1000.0).abs() <= 0.501
+  }
+
   millimeters = (F64(@crest - @trough) * 1000.0).round()
   Size.of(millimeters.to_int() else panic("levels are finite"))
     else panic("a crest is above a trough")
