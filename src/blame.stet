@@ -19,8 +19,28 @@ fn impact_of(wake: Wake, mooring: Mooring, now: F64) -> Impact {
   Impact { boat: wake.name, record, extremes, height_mm: extremes.height_mm() }
 }
 
+// The highest waves come first, and boats that tie are in order of name.
+pub spec fn is_ranked(impacts: [Impact]) -> Bool {
+  every later in 0..impacts.size {
+    every earlier in 0..later {
+      (a, b) = (impacts[earlier], impacts[later])
+      a.height_mm > b.height_mm or (a.height_mm == b.height_mm and a.boat < b.boat)
+    }
+  }
+}
+
 // Boats that tie stay in the order given.
 fn Finding.of(mooring: Mooring, impacts: [Impact]) -> Finding {
+  claim if every later in 0..impacts.size {
+    every earlier in 0..later { impacts[earlier].boat < impacts[later].boat }
+  } {
+    is_ranked(result.impacts)
+  }
+
+  claim every listed in result.impacts {
+    listed.height_mm >= 5 and any impact in impacts { identical(impact, listed) }
+  }
+
   felt = impacts.filter(impact => impact.height_mm >= least_felt_mm)
   Finding { mooring, impacts: felt.sorted_by(impact => -impact.height_mm) }
 }
@@ -28,7 +48,7 @@ fn Finding.of(mooring: Mooring, impacts: [Impact]) -> Finding {
 // Returns the impact of the boat that's to blame, if any is.
 pub fn Finding.worst(self) -> read Impact? { @impacts.first() }
 
-fn height_at(mooring: Mooring, wake: Wake, now: F64) -> Int {
+pub fn height_at(mooring: Mooring, wake: Wake, now: F64) -> Int {
   measure(wake, mooring.place(), now).extremes().height_mm()
 }
 
@@ -47,6 +67,30 @@ pub fn investigate(mooring: Mooring, wakes: [Wake], now: F64) -> Finding {
 
   claim if result.worst() is some(worst) {
     every wake in wakes { height_at(mooring, wake, now) <= worst.height_mm }
+  }
+
+  // Each boat that was felt is listed with its own height and record, and no other is.
+  claim every wake in wakes {
+    if height_at(mooring, wake, now) >= 5 {
+      any impact in result.impacts {
+        impact.boat == wake.name and impact.height_mm == height_at(mooring, wake, now)
+      }
+    }
+  }
+
+  claim every impact in result.impacts {
+    impact.height_mm >= 5 and any wake in wakes {
+      impact.boat == wake.name
+        and impact.height_mm == height_at(mooring, wake, now)
+        and identical(impact.record, measure(wake, mooring.place(), now))
+    }
+  }
+
+  // If the wakes are in order of name, a tie goes to the name that sorts first.
+  claim if every later in 0..wakes.size {
+    every earlier in 0..later { wakes[earlier].name < wakes[later].name }
+  } {
+    is_ranked(result.impacts)
   }
 
   Finding.of(mooring, wakes.map(wake => impact_of(wake, mooring, now)))

@@ -1,15 +1,53 @@
 // Works out the wakes and the findings for a snapshot.
 import parallel
-import ./blame { Finding }
-import ./snapshot { Snapshot }
+import ./blame { Finding, height_at }
+import ./scene { Scene }
+import ./snapshot { Snapshot, is_boat_so_far }
 import ./wake { Wake }
 
 // There's a wake for each of the snapshot's boats, and a finding for each mooring, in their order.
 pub data Study { snapshot: Snapshot, wakes: List<Wake>, findings: List<Finding> }
 
 pub fn Study.of(take snapshot: Snapshot) -> Study {
+  claim if succeeds { identical(result.snapshot, snapshot) }
+
+  // Every boat has its wake.
+  claim if succeeds {
+    result.wakes.size == snapshot.boats.size and every index, boat in snapshot.boats {
+      identical(result.wakes[index], wake.shed(boat, snapshot.now))
+    }
+  }
+
+  // Every mooring has its finding, which weighs all of the wakes.
+  claim if succeeds {
+    result.findings.size == snapshot.moorings.size and every index, mooring in snapshot.moorings {
+      identical(result.findings[index], blame.investigate(mooring, result.wakes, snapshot.now))
+    }
+  }
+
   wakes = snapshot.boats.map(boat => wake.shed(boat, snapshot.now))
   findings =
     parallel.map(snapshot.moorings, mooring => blame.investigate(mooring, wakes, snapshot.now))
   Study { snapshot, wakes, findings }
+}
+
+// No boat that has set out escapes the blame. If its waves reach 5 mm at a mooring, then it's
+// blamed, or one with higher waves is, or one with the same whose name sorts first.
+pub proof fn no_boat_is_overlooked(given: Scene, now: F64, boat_index: Int, mooring_index: Int) {
+  require 0 <= boat_index < given.boats.size, 0 <= mooring_index < given.moorings.size
+  require given.boats[boat_index].course[0].time <= now
+
+  spec boat = given.boats[boat_index]
+  spec mooring = given.moorings[mooring_index]
+  claim if Study.of(Snapshot.of(given, now)) returns study {
+    finding = study.findings[mooring_index]
+    identical(finding.mooring, mooring) and any kept in study.snapshot.boats {
+      height = height_at(mooring, wake.shed(kept, now), now)
+      is_boat_so_far(kept, boat, now)
+        and (height < 5
+          or (finding.worst() is some(worst)
+            and (worst.height_mm > height
+              or (worst.height_mm == height and worst.boat <= boat.name))))
+    }
+  }
 }
