@@ -60,10 +60,22 @@ fn outline(record: Record, scales: Scales, middle: F64) -> Text {
 }
 
 fn color_of(boat: Str, study: Study) -> Text {
+  claim any position, wake in study.wakes { wake.name == boat and result == boat_color(position) }
+
   boat_color(study.wakes.find_where(wake => wake.name == boat) else panic("an impact is a wake's"))
 }
 
+// The mooring's name and its verdict are written one above the other. The verdict has the color of
+// the boat that it names.
+spec fn has_caption(parts: [Html], finding: Finding, study: Study, middle: F64) -> Bool {
+  color = if finding.worst() is some(worst) { color_of(worst.boat, study) } else { muted }
+  parts.has(svg.text(finding.mooring.name, 24.0, middle - 16.0))
+    and parts.has(svg.text(report.verdict(finding), 24.0, middle + 6.0, :start, color))
+}
+
 fn strip(finding: Finding, study: Study, scales: Scales?, middle: F64) -> List<Html> {
+  claim has_caption(result, finding, study, middle)
+
   var parts: List<Html> = [
     svg.text(finding.mooring.name, 24.0, middle - 16.0),
     "<path d=\"M{left} {number(middle)}H{right}\" stroke=\"#35596a\"/>\n",
@@ -111,6 +123,11 @@ pub fn height(study: Study) -> F64 {
 }
 
 pub fn render(study: Study, top: F64) -> List<Html> {
+  // Each mooring has a strip of its own, in order.
+  claim every index, finding in study.findings {
+    has_caption(result, finding, study, top + heading_height + strip_height * (F64(index) + 0.5))
+  }
+
   if study.findings.is_empty() { return [] }
   var parts: List<Html> = [
     "<rect y=\"{number(top)}\" width=\"{sheet_width}\" height=\"{height(study)}\" fill=\"#0b2733\"/>\n",

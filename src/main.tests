@@ -67,6 +67,22 @@ test "the picture is a PPM of the size asked for, lit by the scene's sun" with s
   })
 }
 
+test "the sheet's chart gives each mooring the verdict that the report does" with scenarios {
+  with_tool(() => {
+    (text, saved) = draw(river, each("", "--at 5"), "out.svg")
+    verdicts = text.lines().filter(line => line.contains(": ")).map(line => "{line}")
+    expect verdicts.size == 3
+
+    // A strip's verdict is the next text after its mooring's name.
+    captions = saved.utf8_lossy()
+      .lines()
+      .filter_map(line => line.strip_suffix("</text>"))
+      .map(line => "{line.cut_last('>').1 else ""}")
+    charted = List.filled_by(captions.size - 1, at => "{captions[at]}: {captions[at + 1]}")
+    expect charted.filter(line => line.contains(": rocked ")) == verdicts
+  })
+}
+
 test "an output that can't be written is an error, and the scene is never overwritten"
     with scenarios {
   with_tool(() => {

@@ -52,6 +52,9 @@ fn scale_bar(frame: Frame, now: F64) -> Html {
 }
 
 pub fn render(study: Study, image: Picture) -> Text {
+  // The chart is of this study. That its markup then goes into the sheet is only tested.
+  claim before chart.render(charted, _) { identical(charted, study) }
+
   frame = image.frame
   height = picture_height(frame) + chart.height(study)
   pixels = Url.picture("data:image/png;base64,{codec.base64(png.encode(image))}")
