@@ -11,6 +11,10 @@ import ./sheet
 import ./snapshot { Snapshot }
 import ./study { Study }
 
+// The picture is the only file that's ever written, so the claims of `run` cover every write.
+claim never uses files except [files.read, io.save_or_print]
+claim never uses io.save_or_print except [run]
+
 // Draws the wakes of boats from above, and reports which boat rocks each mooring most.
 data Options {
   scene: cli.File,        // a JSON file with the sun, the boats and the moorings
@@ -32,6 +36,12 @@ Options is cli.Cli {
 type Failure = bad_input(Text) | write_failed(Text)
 
 fn read_scene(file: cli.File) -> Scene {
+  claim if succeeds {
+    any io.read(path, _) returned source {
+      path == file.path() and scene.parse(source) returns parsed and identical(result, parsed)
+    }
+  }
+
   source = io.read(file.path()) catch e { fail Failure.bad_input("{e}") }
   scene.parse(source) catch e {
     line = e.offset.map(offset => ":{source.first_items(offset).count(byte => byte == '\n') + 1}")
@@ -52,11 +62,14 @@ fn check_output(file: cli.File, input: cli.File) -> Output {
   Output { file, format }
 }
 
-fn save_picture(result: Study, view: Frame, output: Output) {
-  image = picture.paint(result, view)
+fn save_picture(study: Study, view: Frame, output: Output) {
+  claim before picture.paint(drawn, frame) { identical(drawn, study) and identical(frame, view) }
+  claim before sheet.render(drawn, _) { identical(drawn, study) }
+
+  image = picture.paint(study, view)
   contents = match output.format {
     :ppm => image.ppm()
-    :svg => sheet.render(result, image).into_bytes()
+    :svg => sheet.render(study, image).into_bytes()
   }
 
   io.save_or_print(output.file.path(), add => add(contents)) catch e {
@@ -64,7 +77,38 @@ fn save_picture(result: Study, view: Frame, output: Output) {
   }
 }
 
+// The study is of the scene that was read, at the moment that was asked for.
+spec fn is_study_for(options: Options, study: Study) -> Bool {
+  any read_scene(file) returned given {
+    file.path() == options.scene.path()
+      and Study.of(Snapshot.of(given, options.at else given.end_time())) returns expected
+      and identical(study, expected)
+  }
+}
+
 fn run(options: Options) {
+  // Nothing is saved until its path has been found not to lead to the scene.
+  claim before io.save_or_print(out, _) {
+    any io.is_same_file(checked, input) returned false {
+      out == checked and input == options.scene.path()
+    }
+  }
+
+  // The picture and the report are both made from that study.
+  claim before save_picture(study, view, _) {
+    is_study_for(options, study) and identical(view, Frame.of(study, options.width, options.height))
+  }
+
+  claim before io.write_stdout(printed) {
+    any Study.of(_) returned study {
+      is_study_for(options, study) and printed == report.text(study.findings, study.snapshot.now)
+    }
+  }
+
+  // A run that succeeds has printed the report, and saved any picture that was asked for.
+  claim if succeeds { io.write_stdout returned _ }
+  claim if succeeds and options.out is not none { io.save_or_print returned _ }
+
   given = read_scene(options.scene)
   output: Output? = if options.out is some(file) { check_output(file, options.scene) } else { none }
   now = options.at else given.end_time()
