@@ -100,3 +100,81 @@ test "a boat that waits stays put, and one that reverses doesn't overshoot" {
     expect all[2].place_after(tenth) == vec2(0.0, 0.0)
   }
 }
+
+// A leg of 1 mm to 1,000 km, which turns from the last by any tenth of a degree.
+data Reach { turn: Tenths, magnitude: Magnitude, waits_first: Bool }
+type Tenths = Int where -1800 <= it <= 1800
+type Magnitude = Int where -30 <= it <= 60
+type Reaches = List<Reach> where 2 <= it.size <= 8
+
+// Returns a boat's length and its legs, for a course on a map grid with Unix times.
+fn voyage(reaches: [Reach], size: u8, start: i32) -> (F64, List<Leg>) {
+  var last = Waypoint { time: F64(start), x: F64(start) / 32.0, y: F64(start) / -64.0 }
+  var waypoints: List<Waypoint> = [last], bearing = 0.0
+  for reach in reaches {
+    if reach.waits_first {
+      last.time += 7.0
+      waypoints.push(last)
+    }
+
+    bearing += (F64(reach.turn) / 10.0).to_radians()
+    meters = 10.0.pow(F64(reach.magnitude) / 10.0)
+    last = Waypoint {
+      time: last.time + 1e5,
+      x: last.x + meters * bearing.cos(),
+      y: last.y + meters * bearing.sin(),
+    }
+
+    waypoints.push(last)
+  }
+
+  length = [0.1, 2.0, 30.0, 1000.0][Int(size) % 4]
+  (length, legs(waypoints, length))
+}
+
+test "a boat of any size keeps near lines of any length, anywhere on the map" (
+  reaches: Reaches,
+  size: u8,
+  start: i32,
+) {
+  (length, all) = voyage(reaches, size, start)
+  var line_before = 0.0
+  for leg in all {
+    (from, to) = (leg.from.place(), leg.to.place())
+    line = (to - from).length()
+    limit = max(length, min(line, line_before) / 10.0)
+    line_before = line
+
+    // A swing does its straying in the first moments of a long leg, so the times crowd there.
+    for step in 0..=200 {
+      place = leg.place_at(leg.from.time + leg.duration() * (F64(step) / 200.0).powi(5))
+      share = if line == 0.0 { 0.0 } else { (place - from).dot(to - from) / (line * line) }
+      expect (place - from.mix(to, share.clamp(0.0, 1.0))).length() <= limit
+    }
+  }
+}
+
+// The claims on `legs` are about these two directions, so this ties them to the track.
+test "a leg starts at its waypoint, and really leaves and arrives the way that it says" (
+  reaches: Reaches,
+  size: u8,
+  start: i32,
+) {
+  for leg in voyage(reaches, size, start).1 {
+    expect (leg.place_at(leg.from.time) - leg.from.place()).length() <= 1e-6
+    expect (leg.direction_at(leg.from.time) - leg.leaving).length() <= 1e-6
+    expect (leg.direction_at(leg.to.time) - leg.arriving).length() <= 1e-6
+    expect leg.arriving.length().is_near(if leg.is_wait() { 0.0 } else { 1.0 }, 1e-9)
+  }
+}
+
+test "a swing's arc meets its run without a jump or a corner" (reaches: Reaches, size: u8) {
+  for leg in voyage(reaches, size, 0).1 {
+    :swing(swing) = leg.shape else continue
+    center =
+      leg.from.place() + vec2(-leg.leaving.y, leg.leaving.x) * swing.radius.copysign(swing.angle)
+    arc_end = center + turned(leg.from.place() - center, swing.angle)
+    expect (arc_end + leg.arriving * swing.run - leg.to.place()).length() <= 1e-6
+    expect (turned(leg.leaving, swing.angle) - leg.arriving).length() <= 1e-6
+  }
+}
