@@ -22,6 +22,18 @@ test "a record agrees with the plain sum of every train" (x: u8, y: i8, now: u8)
   }
 }
 
+test "a record leaves out no waves, before, between or after its spells" (x: u8, y: i8, now: u16) {
+  ferry = boat("a", 30.0, [(0, 0, 0), (20, 100, 0), (400, 100, 0), (420, 200, 30)])
+  (place, end) = (vec2(F64(x), F64(y)), F64(now % 700))
+  wake = shed(ferry, end)
+  spells = measure(wake, place, end).spells
+  for second in 0..=Int(now % 700) {
+    time = F64(second)
+    is_recorded = spells.any(spell => spell.start <= time <= spell.time_of(spell.levels.size))
+    if not is_recorded { expect plain_level(wake, place, time).abs() < 1e-6 }
+  }
+}
+
 test "the height is close to one from much finer samples" {
   wake = passing(30.0, 70.0)
   y = each(10.0, 40.0)

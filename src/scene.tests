@@ -37,5 +37,6 @@ test "each mistake is pointed out" {
   expect problem_after("-20.5", "1e9") == "moorings[0].y: must be within 100,000 km of 0"
   expect problem_after("Dock", each(" ", `a\nb`, `a\u001b`, `a\uffff`))
     == "moorings[0].name: must be a line of text that isn't blank"
+  expect problem_after(`"x": 5`, `"x": 5, "x": 6`) == "moorings[0].x: appears twice"
   expect problem_after("moorings", "mooring").starts_with("mooring: ")
 }

@@ -1,5 +1,5 @@
 import ./course { Waypoint }
-import ./helpers { boat, plain_level }
+import ./helpers { boat, plain_level, study_of }
 
 // A 30 m boat that has run east at 5 m/s, and whose bow is at the origin at time 0.
 fn steady_wake() -> Wake { shed(boat("a", 30.0, [(-180, -900, 0), (0, 0, 0)]), 0.0) }
@@ -269,4 +269,71 @@ test "a move too small to square doesn't stretch the hull, or make the boat jump
   for step in 1..trains.size {
     expect (trains[step].origin - trains[step - 1].origin).length() < 1.0
   }
+}
+
+// Returns a waypoint's time, or one that's some way along the leg from it.
+fn moment_in(given: Boat, waypoint: u8, eighths: u8) -> F64 {
+  leg = Int(waypoint) % (given.course.size - 1)
+  (from, to) = (given.course[leg].time, given.course[leg + 1].time)
+  from + (to - from) * F64(eighths % 8) / 8.0
+}
+
+test "on any course, a snapshot's wake is all of the whole wake so far, and no more" (
+  moves: Moves,
+  waypoint: u8,
+  eighths: u8,
+) {
+  given = boat_making(moves)
+  now = moment_in(given, waypoint, eighths)
+  so_far = study_of([given], now).wakes[0].trains
+  whole = shed(given, 1e9).trains
+  expect so_far == whole[..so_far.size]
+  expect so_far.all(train => train.born <= now)
+
+  // The step that's under way isn't shed until it ends.
+  expect whole[so_far.size..].all(train => train.born > now - 0.5)
+}
+
+test "trains are in order of birth, and the stern's is one boat length from the bow's" (
+  moves: Moves,
+) {
+  trains = shed(boat_making(moves), 1e9).trains
+  expect trains.map(train => train.born).is_sorted()
+  for pair in trains.chunks(2) {
+    expect (pair[0].origin - pair[1].origin).length().is_near(30.0, 1e-6)
+  }
+}
+
+test "a hull doesn't swing toward the end of a leg before it has sailed any of it" (moves: Moves) {
+  given = boat_making(moves)
+
+  // A boat that has only waited so far turns to its first move at once.
+  for leg in 1..moves.size {
+    if moves[..leg].all(move => move.run is :wait) { continue }
+    (from, to) = (given.course[leg].time, given.course[leg + 1].time)
+    turn = shed(given, from + (to - from) * 1e-6).hull.heading - shed(given, from).hull.heading
+    expect turn.length() < 1e-3
+  }
+}
+
+test "the waves astern have the right length for any boat, speed and bearing" {
+  (length, speed) = each((2.0, 1.2), (9.0, 3.0), (30.0, 4.0), (300.0, 15.0))
+  bearing = each(37.0, 200.0).to_radians()
+  astern = vec2(-bearing.cos(), -bearing.sin())
+  wavelength = tau * speed * speed / 9.81
+  run = 40.0 * length
+  waypoints = [
+    Waypoint { time: -run / speed, x: astern.x * run, y: astern.y * run },
+    Waypoint { time: 0.0, x: 0.0, y: 0.0 },
+  ]
+  wake = shed(Boat { name: "a", length, course: waypoints }, 0.0)
+
+  // There are 50 samples to a wave, so the fifth wave after any other is 250 samples on.
+  levels = List.filled_by(350, step => {
+    plain_level(wake, astern * (2.0 * length + wavelength * F64(step) / 50.0), 0.0)
+  })
+
+  crossings =
+    List.filled_by(349, step => step).filter(step => levels[step] < 0.0 and levels[step + 1] >= 0.0)
+  expect (crossings[5] - crossings[0] - 250).abs() <= 3
 }

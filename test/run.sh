@@ -27,3 +27,13 @@ expect_text err 'no such file or folder'
 
 expect_exit 0 "$PROGRAM" --help
 expect_text out usage
+
+# The scene isn't overwritten through a link to it, of either kind.
+cp empty.json original
+ln -s empty.json soft.svg
+ln empty.json hard.ppm
+for link in soft.svg hard.ppm; do
+  expect_exit 2 "$PROGRAM" empty.json -o "$link"
+  expect_text err 'would overwrite the scene'
+  cmp empty.json original
+done
