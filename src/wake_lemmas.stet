@@ -47,12 +47,6 @@ proof fn one_more_leg(
   claim are_shed_along(legs, length, after)
 }
 
-proof fn times_are_ordered(waypoints: Course) {
-  claim every later in 0..waypoints.size {
-    every earlier in 0..later { waypoints[earlier].time < waypoints[later].time }
-  }
-}
-
 proof fn legs_are_ordered(waypoints: Course, legs: [Leg]) {
   require legs.size == waypoints.size - 1
   require every index, leg in legs {
@@ -62,8 +56,6 @@ proof fn legs_are_ordered(waypoints: Course, legs: [Leg]) {
   claim every later in 0..legs.size {
     every earlier in 0..later { legs[earlier].to.time <= legs[later].from.time }
   }
-
-  times_are_ordered(waypoints)
 }
 
 // The bow is as far as it has got along the first `count` legs.
