@@ -40,6 +40,11 @@ pub data Leg { from: Waypoint, to: Waypoint, leaving: Direction, arriving: Direc
 // its direction wouldn't be a unit vector.
 const least_move = 1e-100
 
+// Returns the unit vector along an offset, or none if that's too short to have a direction.
+pub fn direction_of(offset: Point) -> Point? {
+  if offset.length() < least_move { none } else { offset.normalize() }
+}
+
 pub fn Leg.chord(self) -> Point { @to.place() - @from.place() }
 pub fn Leg.duration(self) -> F64 { @to.time - @from.time }
 pub fn Leg.is_wait(self) -> Bool { @chord().length() < least_move }
@@ -127,8 +132,7 @@ const rounding = 1e-6
 const sharpest_sweep = 60.0
 
 fn straight_leg(from: Waypoint, to: Waypoint) -> Leg {
-  chord = to.place() - from.place()
-  direction = if chord.length() < least_move { vec2(0.0, 0.0) } else { chord.normalize_or_zero() }
+  direction = direction_of(to.place() - from.place()) else vec2(0.0, 0.0)
   Leg { from, to, leaving: direction, arriving: direction, shape: :sweep }
 }
 

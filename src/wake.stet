@@ -40,7 +40,7 @@ fn Hull.sail(edit self, leg: Leg, from: F64, to: F64) {
   claim identical(@bow, leg.place_at(to)) and identical(@length, old @length)
 
   (bow, travel, before) = (leg.place_at(to), leg.direction_at(to), @heading)
-  @heading = (bow - @middle()).normalize() else @heading
+  @heading = course.direction_of(bow - @middle()) else @heading
   @bow = bow
   if @heading.dot(travel) >= least_alignment { return }
 

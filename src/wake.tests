@@ -337,3 +337,14 @@ test "the waves astern have the right length for any boat, speed and bearing" {
     List.filled_by(349, step => step).filter(step => levels[step] < 0.0 and levels[step + 1] >= 0.0)
   expect (crossings[5] - crossings[0] - 250).abs() <= 3
 }
+
+test "a bow that jumps to a hair from its hull's middle keeps its heading" {
+  // The last leg takes the least time that a float can tell, so it's sailed in one step.
+  waypoints = [
+    Waypoint { time: 999_999_990.0, x: -40.0, y: 0.0 },
+    Waypoint { time: 1e9, x: 0.0, y: 0.0 },
+    Waypoint { time: 1e9 + 1e-7, x: -15.0, y: each(0.0, 2.7e-162) },
+  ]
+  wake = shed(Boat { name: "a", length: 30.0, course: waypoints }, 2e9)
+  expect wake.hull.heading == vec2(1.0, 0.0)
+}
