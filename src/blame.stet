@@ -20,7 +20,7 @@ fn impact_of(wake: Wake, mooring: Mooring, now: F64) -> Impact {
 }
 
 // The highest waves come first, and boats that tie are in order of name.
-pub spec fn is_ranked(impacts: [Impact]) -> Bool {
+spec fn is_ranked(impacts: [Impact]) -> Bool {
   every later in 0..impacts.size {
     every earlier in 0..later {
       (a, b) = (impacts[earlier], impacts[later])
@@ -31,11 +31,11 @@ pub spec fn is_ranked(impacts: [Impact]) -> Bool {
 
 // Boats that tie stay in the order given.
 fn Finding.of(mooring: Mooring, impacts: [Impact]) -> Finding {
-  claim if every later in 0..impacts.size {
+  spec is_in_name_order = every later in 0..impacts.size {
     every earlier in 0..later { impacts[earlier].boat < impacts[later].boat }
-  } {
-    is_ranked(result.impacts)
   }
+
+  claim if is_in_name_order { is_ranked(result.impacts) }
 
   claim every listed in result.impacts {
     listed.height_mm >= 5 and any impact in impacts { identical(impact, listed) }
@@ -87,11 +87,11 @@ pub fn investigate(mooring: Mooring, wakes: [Wake], now: F64) -> Finding {
   }
 
   // If the wakes are in order of name, a tie goes to the name that sorts first.
-  claim if every later in 0..wakes.size {
+  spec is_in_name_order = every later in 0..wakes.size {
     every earlier in 0..later { wakes[earlier].name < wakes[later].name }
-  } {
-    is_ranked(result.impacts)
   }
+
+  claim if is_in_name_order { is_ranked(result.impacts) }
 
   Finding.of(mooring, wakes.map(wake => impact_of(wake, mooring, now)))
 }

@@ -100,8 +100,8 @@ fn Wake.follow(edit self, leg: Leg, now: F64) {
 // The time is within the leg's own, give or take a tenth of a millisecond for rounding.
 spec fn is_during(leg: Leg, time: F64) -> Bool { leg.from.time <= time <= leg.to.time + 1e-4 }
 
-// One train is shed from where the bow was on this leg at the time, and the other from the stern, a
-// boat's length away.
+// One train is shed from where the bow was on this leg at the time, and the other from no more than
+// about a boat's length away along each axis. That this is just where the stern was is only tested.
 spec fn is_shed_on(leg: Leg, length: F64, at_bow: Train, at_stern: Train) -> Bool {
   is_during(leg, at_bow.born)
     and identical(at_bow.origin, leg.place_at(at_bow.born))
