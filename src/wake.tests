@@ -348,3 +348,13 @@ test "a bow that jumps to a hair from its hull's middle keeps its heading" {
   wake = shed(Boat { name: "a", length: 30.0, course: waypoints }, 2e9)
   expect wake.hull.heading == vec2(1.0, 0.0)
 }
+
+test "a boat that doubles straight back goes astern all the way, on any bearing and any map" {
+  (east, north) = each((250, 0), (200, 150), (-70, 240))
+  (x, y) = each((0, 0), (500_000, 5_000_000))
+  skiff = boat("a", 9.0, [(0, x, y), (80, x + east, y + north), (160, x, y)])
+  outward = vec2(F64(east), F64(north)) * (1.0 / 250.0)
+  for now in 80..=160 by 5 {
+    expect (shed(skiff, F64(now)).hull.heading - outward).length() < 1e-5
+  }
+}
