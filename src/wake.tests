@@ -358,3 +358,51 @@ test "a boat that doubles straight back goes astern all the way, on any bearing 
     expect (shed(skiff, F64(now)).hull.heading - outward).length() < 1e-5
   }
 }
+
+// Where a course lies on the chart, and when it starts. None of that should change its wake.
+data Placing { bearing: Degrees, is_on_grid: Bool, has_unix_times: Bool }
+
+fn Placing.place(self, given: Point) -> Point {
+  angle = F64(@bearing).to_radians()
+  origin = if @is_on_grid { vec2(500_000.0, 5_000_000.0) } else { vec2(0.0, 0.0) }
+  origin + given.rotate(vec2(angle.cos(), angle.sin()))
+}
+
+fn Placing.time(self, given: F64) -> F64 {
+  if @has_unix_times { given + 1.8e9 } else { given }
+}
+
+fn expect_same_wake(given: Boat, placing: Placing) {
+  waypoints = given.course.map(waypoint => {
+    place = placing.place(waypoint.place())
+    Waypoint { time: placing.time(waypoint.time), x: place.x, y: place.y }
+  })
+
+  trains = shed(given, 1e10).trains
+  placed = shed(Boat { ..given, course: waypoints }, 1e10).trains
+  expect placed.size == trains.size
+
+  // No step of the bow heaps up more than this.
+  full_volume = given.length.powi(3) / 10_000.0
+  for index, train in trains {
+    expect placed[index].born.is_near(placing.time(train.born), 1e-5)
+    expect (placed[index].origin - placing.place(train.origin)).length() < given.length / 100.0
+    expect placed[index].volume.is_near(train.volume, full_volume / 100.0)
+  }
+}
+
+test "a turn that's just between a sweep and a swing is the same on any bearing" {
+  // One turn is of 60 degrees, and the other leaves a sweep no room to spare.
+  (length, first, x, y) = each((30.0, 200.0, 100.0, 100.0 * 3.0.sqrt()), (9.0, 80.0, 80.0, 60.0))
+  waypoints = [
+    Waypoint { time: 0.0, x: 0.0, y: 0.0 },
+    Waypoint { time: 40.0, x: first, y: 0.0 },
+    Waypoint { time: 80.0, x: first + x, y },
+  ]
+  for bearing in -180..180 by 20 {
+    expect_same_wake(
+      Boat { name: "a", length, course: waypoints },
+      Placing { bearing, is_on_grid: true, has_unix_times: false },
+    )
+  }
+}
