@@ -406,3 +406,16 @@ test "a turn that's just between a sweep and a swing is the same on any bearing"
     )
   }
 }
+
+// People choose round angles, and those are where the rules for a turn change.
+fn with_round_turns(moves: [Move]) -> List<Move> {
+  moves.map(move => Move { ..move, turn: (move.turn * 30).floor_mod(360) - 180 })
+}
+
+test "a wake is the same wherever its course lies, whichever way it faces and whenever it starts" (
+  moves: Moves,
+  placing: Placing,
+) {
+  expect_same_wake(boat_making(moves), placing)
+  expect_same_wake(boat_making(with_round_turns(moves)), placing)
+}
