@@ -126,7 +126,7 @@ pub fn Leg.length_bound(self) -> F64 {
 const sharpest_turn = 120.0
 
 // An angle of less than this many radians is only the rounding of the waypoints' coordinates.
-const rounding = 1e-6
+pub const rounding = 1e-6
 
 // A sweep that started more degrees than this from its chord would bend too abruptly.
 const sharpest_sweep = 60.0

@@ -40,7 +40,13 @@ fn Hull.sail(edit self, leg: Leg, from: F64, to: F64) {
   claim identical(@bow, leg.place_at(to)) and identical(@length, old @length)
 
   (bow, travel, before) = (leg.place_at(to), leg.direction_at(to), @heading)
-  @heading = course.direction_of(bow - @middle()) else @heading
+
+  // Going astern magnifies any angle to the track, so rounding alone would spin the hull around.
+  is_dead_astern = @heading.dot(travel) < 0.0 and @heading.cross(travel).abs() < course.rounding
+  if not is_dead_astern {
+    @heading = course.direction_of(bow - @middle()) else @heading
+  }
+
   @bow = bow
   if @heading.dot(travel) >= least_alignment { return }
 
