@@ -181,7 +181,9 @@ fn Leg.followed_by(self, next: Leg, boat_length: F64) -> Leg {
   // A sweep strays by less than 0.15 sin(bend) + 0.1 sin(past_chord) of its chord's length, so long
   // as past_chord is the smaller angle.
   spare = room / length - 0.15 * bend.abs().sin()
-  if spare < 0.0 or bend.abs() > sharpest_sweep.to_radians() {
+
+  // A course of round numbers can fall just on either limit, where rounding mustn't decide.
+  if spare < rounding or bend.abs() > sharpest_sweep.to_radians() + rounding {
     return next.as_swing(@arriving, room)
   }
 
