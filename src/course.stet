@@ -165,13 +165,9 @@ fn Leg.followed_by(self, next: Leg, boat_length: F64) -> Leg {
   // The boat may have arrived pointing past its chord, so it has more or less than `turn` to do.
   bend = angle_between(@arriving, next.leaving)
 
-  // A hull going astern magnifies any rounding, so a boat that goes straight on after a wait sets
-  // off exactly along its chord.
-  has_waited = next.from.time > @to.time
-  if has_waited and bend.abs() < rounding { return next }
-
   // This is how far the bow may stray from the chord. A wait counts as a chord of no length.
   length = next.chord().length()
+  has_waited = next.from.time > @to.time
   room = if has_waited {
     boat_length
   } else {
@@ -209,14 +205,13 @@ spec fn sets_off_straight(leg: Leg) -> Bool {
   leg.shape is :sweep and identical(leg.leaving, along) and identical(leg.arriving, along)
 }
 
-// Where the lines turn by over 120 degrees, the boat reverses straight down the new one. Anywhere
-// else it sets off the way that it arrived. A millionth of a radian is allowed for rounding.
+// Where the lines turn by over 120 degrees, and a millionth of a radian for rounding, the boat
+// reverses straight down the new one. Anywhere else it sets off the way that it arrived.
 spec fn carries_on(before: Leg, after: Leg) -> Bool {
   if angle_apart(line_of(before), line_of(after)) > 120.0.to_radians() + 1e-6 {
     sets_off_straight(after)
   } else {
     identical(after.leaving, before.arriving)
-      or (after.from.time > before.to.time and angle_apart(before.arriving, after.leaving) < 1e-6)
   }
 }
 
