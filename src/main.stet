@@ -86,12 +86,21 @@ spec fn is_study_for(options: Options, study: Study) -> Bool {
   }
 }
 
+// The system has said that this path doesn't lead to the scene.
+spec fn is_found_apart(out: Path?, scene_file: cli.File) -> Bool {
+  any io.is_same_file(checked, input) returned false {
+    out == checked and input == scene_file.path()
+  }
+}
+
 fn run(options: Options) {
   // Nothing is saved until its path has been found not to lead to the scene.
+  claim before io.save_or_print(out, _) { is_found_apart(out, options.scene) }
+
+  // Drawing takes long enough for a link to be made, so that's found again once it's done.
   claim before io.save_or_print(out, _) {
-    any io.is_same_file(checked, input) returned false {
-      out == checked and input == options.scene.path()
-    }
+    after picture.paint(_, _) returned _ { is_found_apart(out, options.scene) }
+      and after sheet.render(_, _) returned _ { is_found_apart(out, options.scene) }
   }
 
   // The picture and the report are both made from that study.
