@@ -53,16 +53,20 @@ fn read_scene(file: cli.File) -> Scene {
 type Format = ppm | svg
 data Output { file: cli.File, format: Format }
 
+fn spare_scene(file: cli.File, input: cli.File) {
+  is_input = io.is_same_file(file.path(), input.path()) catch e { fail Failure.write_failed("{e}") }
+  if is_input { fail Failure.bad_input("--out would overwrite the scene") }
+}
+
 // Checks the output's name before any work is done.
 fn check_output(file: cli.File, input: cli.File) -> Output {
   format = Format.all.first_where(known => file.text().lower_ascii().ends_with(".{known.name}"))
     else fail Failure.bad_input("--out must end in .svg or .ppm")
-  is_input = io.is_same_file(file.path(), input.path()) catch e { fail Failure.write_failed("{e}") }
-  if is_input { fail Failure.bad_input("--out would overwrite the scene") }
+  spare_scene(file, input)
   Output { file, format }
 }
 
-fn save_picture(study: Study, view: Frame, output: Output) {
+fn save_picture(study: Study, view: Frame, output: Output, input: cli.File) {
   claim before picture.paint(drawn, frame) { identical(drawn, study) and identical(frame, view) }
   claim before sheet.render(drawn, _) { identical(drawn, study) }
 
@@ -72,6 +76,7 @@ fn save_picture(study: Study, view: Frame, output: Output) {
     :svg => sheet.render(study, image).into_bytes()
   }
 
+  spare_scene(output.file, input)
   io.save_or_print(output.file.path(), add => add(contents)) catch e {
     fail Failure.write_failed("{e}")
   }
@@ -104,7 +109,7 @@ fn run(options: Options) {
   }
 
   // The picture and the report are both made from that study.
-  claim before save_picture(study, view, _) {
+  claim before save_picture(study, view, _, _) {
     is_study_for(options, study) and identical(view, Frame.of(study, options.width, options.height))
   }
 
@@ -126,7 +131,7 @@ fn run(options: Options) {
   }
 
   if output is some(wanted) {
-    save_picture(result, Frame.of(result, options.width, options.height), wanted)
+    save_picture(result, Frame.of(result, options.width, options.height), wanted, options.scene)
   }
 
   io.write_stdout(report.text(result.findings, now)) catch e {
