@@ -99,6 +99,10 @@ spec fn is_found_apart(out: Path?, scene_file: cli.File) -> Bool {
 }
 
 fn run(options: Options) {
+  // At most one file is saved, and it's the one that --out names.
+  claim io.save_or_print.calls.size <= 1
+  claim before io.save_or_print(out, _) { options.out is some(file) and out == file.path() }
+
   // Nothing is saved until its path has been found not to lead to the scene.
   claim before io.save_or_print(out, _) { is_found_apart(out, options.scene) }
 
