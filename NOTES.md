@@ -2,6 +2,12 @@
 
 ## Open questions
 - **Which lines count at a wait?** The turn there is taken between the lines before and after the wait, and is a smooth curve unless it's over 120 degrees. For the limit on straying, the wait itself is taken as "the line before", so after a wait the bow stays within one boat length of its line.
+- **Should a tiny move count as a wait?** It doesn't now, and the bow leads through any turn, however small. So a 30 m boat at rest that drifts 1 cm sideways is swung around by nearly 50 degrees, and a GPS track of a moored boat would point anywhere. The alternative is to hold the heading for a move of under some share of the boat's length.
+- **Should a boat that doubles straight back stay astern?** It does now, however far it goes. If its way back is a hair off its way out, it backs for several lengths and then spins in midstream. The alternative is for every reversal to swing around within a length or two.
+- **Should heights be sampled more finely?** Beside a track they're good to about 5 percent, and right under a slow boat to about 15. So of two boats that close, either may be blamed. Finer samples would be slower, and would change the heights that are printed now.
+- **May the waypoint that a boat is steering for shape its wake so far?** It does now, since it sets the leg's curve, though no wave comes from ahead of the boat. After a turn, moving it twice as far down the same line, at the same speed, changed a height from 0.186 to 0.192 m. The alternative is a turn whose curve ignores how long the leg is.
+- **Which of these are mistakes in a scene?** All are accepted now: two moorings with one name, boats whose names only look alike ("Belle" and "Belle "), and any speed, such as 300 m/s from times given in minutes. The alternative is to refuse them.
+- **Should the sheet make room for long names and many boats?** Now a verdict of over about 48 letters runs under the chart's lines, and the seventh boat has the first one's color. The alternative is to wrap the words and add a key.
 
 ## Rules that must always hold
 1. A boat makes no waves from parts of its course that it hasn't reached yet.
@@ -18,6 +24,7 @@
 - The water is deep, still and open. Nothing reflects a wave.
 - A boat appears at its first waypoint's time, already under way, and stays at its last waypoint afterward. Starting, stopping and sudden changes of speed send out rings.
 - A boat that reverses goes astern until its hull swings around. If it backs along the line of its hull, to within a millionth of a radian, it stays astern all the way.
+- Where a course lies on the map, which way it faces and when it starts make no difference to its wake.
 - A boat that swings wide goes a little faster on that leg, so as to be on time.
 - In a turn of less than about half a boat's length in radius, the stern skids outward so that the bow still leads.
 - A boat that waits sheds nothing, and a move of under 1e-100 m counts as a wait. If its course begins with a wait, it points east until it moves.
