@@ -1,25 +1,23 @@
 # Notes
 
 ## Open questions
-- **Which lines count at a wait?** The turn there is taken between the lines before and after the wait, and is a smooth curve unless it's over 120 degrees. For the limit on straying, the wait itself is taken as "the line before", so after a wait the bow stays within one boat length of its line.
 - **Should a tiny move count as a wait?** It doesn't now, and the bow leads through any turn, however small. So a 30 m boat at rest that drifts 1 cm sideways is swung around by nearly 50 degrees, and a GPS track of a moored boat would point anywhere. The alternative is to hold the heading for a move of under some share of the boat's length.
 - **Should a boat that doubles straight back stay astern?** It does now, however far it goes. If its way back is a hair off its way out, it backs for several lengths and then spins in midstream. The alternative is for every reversal to swing around within a length or two.
-- **Should heights be sampled more finely?** Beside a track they're good to about 5 percent, and right under a slow boat to about 15. So of two boats that close, either may be blamed. Finer samples would be slower, and would change the heights that are printed now.
-- **May the waypoint that a boat is steering for shape its wake so far?** It does now, since it sets the leg's curve, though no wave comes from ahead of the boat. After a turn, moving it twice as far down the same line, at the same speed, changed a height from 0.186 to 0.192 m. The alternative is a turn whose curve ignores how long the leg is.
 - **Which of these are mistakes in a scene?** All are accepted now: two moorings with one name, boats whose names only look alike ("Belle" and "Belle "), and any speed, such as 300 m/s from times given in minutes. The alternative is to refuse them.
 - **Should the sheet make room for long names and many boats?** Now a verdict of over about 48 letters runs under the chart's lines, and the seventh boat has the first one's color. The alternative is to wrap the words and add a key.
 
 ## Rules that must always hold
-1. A boat makes no waves from parts of its course that it hasn't reached yet.
+1. A boat makes no waves from parts of its course that it hasn't reached yet. The waypoint that it's steering for may shape that leg's curve, and no later one may.
 2. Each mooring is blamed on the boat with the largest wave height there, or on none if no boat's waves there reach 5 mm.
 3. Reordering the boats in the input changes no pixel, and no word of the report.
 4. Long waves travel faster than short ones, so a wake has the angle and the spacing of a real one.
-5. A boat is at each of its waypoints at the time that I gave. Between two, its bow stays within one boat length of the straight line that joins them, or within a tenth of the shorter of that line and the one before it, if that's more.
-6. A boat reverses only where my course turns by more than 120 degrees, measured between the straight lines into and out of a waypoint. Everywhere else its track has no corner.
+5. A boat is at each of its waypoints at the time that I gave. Between two, its bow stays within one boat length of the straight line that joins them, or within a tenth of the shorter of that line and the one before it, if that's more. After a wait, it stays within one boat length.
+6. A boat reverses only where my course turns by more than 120 degrees, measured between the straight lines into and out of a waypoint, or before and after a wait. Everywhere else its track has no corner.
 7. A mistake in my scene is pointed out, and never drawn as something else. My scene file is never overwritten.
 
 ## Other rules
 - A mooring's record stops at the moment shown, so waves still on their way aren't counted.
+- Heights are sampled. Beside a track they're good to about 5 percent, and right under a slow boat to about 15, so README.md has to warn of close calls.
 - Heights are compared in whole millimeters, as they're printed. In a tie, the name that sorts first is blamed, and the report names the others as tied.
 - The water is deep, still and open. Nothing reflects a wave.
 - A boat appears at its first waypoint's time, already under way, and stays at its last waypoint afterward. Starting, stopping and sudden changes of speed send out rings.
