@@ -102,6 +102,10 @@ fn scene_with(boats: [Str], mooring: (Str, Int, Int) = ("Dock", 20, 0)) -> Text 
 
 // Each waypoint is a time, an x and a y.
 fn boat_json(name: Str, waypoints: [(Int, Int, Int)], length: Int = 24) -> Text {
+  float_boat_json(name, waypoints.map(((time, x, y)) => (F64(time), F64(x), F64(y))), length)
+}
+
+fn float_boat_json(name: Str, waypoints: [(F64, F64, F64)], length: Int) -> Text {
   listed = waypoints.map(((time, x, y)) => "\{\"time\": {time}, \"x\": {x}, \"y\": {y}}")
   "\{\"name\": \"{name}\", \"length\": {length}, \"course\": [{listed.join(", ")}]}"
 }
@@ -165,5 +169,42 @@ test "a straight run has its known heights, whether it ends, turns or doubles ba
     expect finding([dogleg], ("Dock", 80, 30), "--at 40") == passing
     expect finding([there_and_back], ("Dock", 170, 30))
       == "Dock: rocked most by Belle\n  0.375 m  Belle, highest at 53.7 s\n"
+  })
+}
+
+test "a centimeter's drift at a landing makes the same waves as a true wait" with scenarios {
+  north = each(0.0, 0.01)
+  waypoints = [(0.0, 0.0, 0.0), (40.0, 200.0, 0.0), (70.0, 200.0, north), (110.0, 400.0, 0.0)]
+  with_tool(() => {
+    expect finding([float_boat_json("Belle", waypoints, 30)], ("Dock", 250, 30), "--at 130")
+      == "Dock: rocked most by Belle\n  0.303 m  Belle, highest at 101.7 s\n"
+  })
+}
+
+test "a boat that wanders about its landing leaves it the way that it came in" with scenarios {
+  waypoints = [
+    (0.0, 0.0, 0.0),
+    (40.0, 200.0, 0.0),
+    (50.0, 199.0, 1.0),
+    (60.0, 200.0, 1.5),
+    (70.0, 201.0, 0.0),
+    (80.0, 200.0, 0.0),
+    (120.0, 360.0, 120.0),
+  ]
+  belle = float_boat_json("Belle", waypoints, 30)
+  with_tool(() => {
+    expect finding([belle], ("Dock", 260, 60), "--at 140")
+      == "Dock: rocked most by Belle\n  0.314 m  Belle, highest at 124.3 s\n"
+    expect finding([belle], ("Stage", 190, -25), "--at 140")
+      == "Stage: rocked most by Belle\n  0.366 m  Belle, highest at 54.4 s\n"
+  })
+}
+
+test "short legs at a good speed are sailed, and so is one of just 50 m/s" with scenarios {
+  belle = float_boat_json("Belle", List.filled_by(41, n => (0.5 * F64(n), 2.5 * F64(n), 0.0)), 30)
+  dart = boat_json("Dart", [(0, 0, 900), (10, 500, 900)], 8)
+  with_tool(() => {
+    expect finding([belle, dart], ("Dock", 60, 25), "--at 40")
+      == "Dock: rocked most by Belle\n  0.332 m  Belle, highest at 33.5 s\n"
   })
 }
