@@ -1,7 +1,6 @@
 # Notes
 
 ## Open questions
-- **Should a tiny move count as a wait?** It doesn't now, and the bow leads through any turn, however small. So a 30 m boat at rest that drifts 1 cm sideways is swung around by nearly 50 degrees, and a GPS track of a moored boat would point anywhere. The alternative is to hold the heading for a move of under some share of the boat's length.
 - **Should a boat that doubles straight back stay astern?** It does now, however far it goes. If its way back is a hair off its way out, it backs for several lengths and then spins in midstream. The alternative is for every reversal to swing around within a length or two.
 - **Which of these are mistakes in a scene?** All are accepted now: two moorings with one name, boats whose names only look alike ("Belle" and "Belle "), and any speed, such as 300 m/s from times given in minutes. The alternative is to refuse them.
 - **Should the sheet make room for long names and many boats?** Now a verdict of over about 48 letters runs under the chart's lines, and the seventh boat has the first one's color. The alternative is to wrap the words and add a key.
@@ -14,6 +13,7 @@
 5. A boat is at each of its waypoints at the time that I gave. Between two, its bow stays within one boat length of the straight line that joins them, or within a tenth of the shorter of that line and the one before it, if that's more. After a wait, it stays within one boat length.
 6. A boat reverses only where my course turns by more than 120 degrees, measured between the straight lines into and out of a waypoint, or before and after a wait. Everywhere else its track has no corner.
 7. A mistake in my scene is pointed out, and never drawn as something else. My scene file is never overwritten.
+8. A drift turns no hull and makes no wave, and in every other rule it counts as a wait. It's a leg that's both shorter than a tenth of the boat's length and slower than 0.2 m/s, along its straight line. The boat slides steadily along that line.
 
 ## Other rules
 - A mooring's record stops at the moment shown, so waves still on their way aren't counted.
@@ -26,6 +26,8 @@
 - A boat that swings wide goes a little faster on that leg, so as to be on time.
 - In a turn of less than about half a boat's length in radius, the stern skids outward so that the bow still leads.
 - A boat that waits sheds nothing, and a move of under 1e-100 m counts as a wait. If its course begins with a wait, it points east until it moves.
+- Each leg is judged by itself, so a boat whose legs are all drifts can slide any distance, in any direction, without turning.
+- A leg that's written just on a limit counts as on it, however its numbers are rounded as they're read.
 - A wave height is for one boat alone, from its highest crest to its lowest trough in the whole record. Boats under 5 mm aren't listed or charted.
 - Waves fade out completely in 100 × sqrt(length / g) seconds, which is about three minutes for a 30 m boat.
 - Slopes are exaggerated so that faint waves show, and a sun above 50 degrees shades as if it were at 50. Waves that are too fine for the pixels are left out of the picture, but not out of the records.

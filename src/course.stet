@@ -30,10 +30,11 @@ pub data Swing { radius: F64, angle: F64, run: F64 }
 
 // A sweep is one cubic Hermite curve from end to end, which suits a straight line or a steady bend.
 // A swing gets its turning done at the start, so it stays near a line of any length.
-pub type Shape = sweep | swing(Swing)
+// A drift is a steady slide along the line, and a wait is a drift that goes nowhere.
+pub type Shape = sweep | swing(Swing) | drift
 
 // The path between two waypoints, with the unit directions in which it starts and ends. Those are
-// zero if the boat waits in one place.
+// zero in a drift.
 pub data Leg { from: Waypoint, to: Waypoint, leaving: Direction, arriving: Direction, shape: Shape }
 
 // A move of fewer meters than this is a wait. The square of a much shorter one would underflow, and
@@ -47,7 +48,44 @@ pub fn direction_of(offset: Point) -> Point? {
 
 pub fn Leg.chord(self) -> Point { @to.place() - @from.place() }
 pub fn Leg.duration(self) -> F64 { @to.time - @from.time }
-pub fn Leg.is_wait(self) -> Bool { @chord().length() < least_move }
+pub fn Leg.is_drift(self) -> Bool { @shape is :drift }
+
+// A number is rounded as it's read, so a leg that was written just on a limit can land on either
+// side of it. These are the least and the most that its length or its duration may have been.
+data Span { least: F64, most: F64 }
+
+fn Span.around(value: F64, doubt: F64) -> Span {
+  Span { least: value - doubt, most: value + doubt }
+}
+
+// The share of its size that a coordinate or a time may be off by, with room for the arithmetic.
+const precision = 1e-15
+
+fn meters_between(from: Waypoint, to: Waypoint) -> Span {
+  spec meters = meters_of(from, to)
+  claim 0.0 <= meters <= 1e9
+  claim meters - 1e-6 <= result.least <= meters <= result.most <= meters + 1e-6
+
+  doubt = precision * (from.x.abs() + from.y.abs() + to.x.abs() + to.y.abs())
+  Span.around((to.place() - from.place()).length(), doubt)
+}
+
+fn seconds_between(from: Waypoint, to: Waypoint) -> Span {
+  spec seconds = to.time - from.time
+  claim seconds - 3e-5 <= result.least <= seconds <= result.most <= seconds + 3e-5
+
+  Span.around(to.time - from.time, precision * (from.time.abs() + to.time.abs()))
+}
+
+// A drift is shorter than a tenth of the boat's length, and slower than this many meters a second.
+const drift_speed = 0.2
+
+fn drifts_between(from: Waypoint, to: Waypoint, boat_length: F64) -> Bool {
+  meters = meters_between(from, to).most
+  proof longer_goes_farther(0.2, seconds_between(from, to).least, to.time - from.time)
+  (to.place() - from.place()).length() < least_move
+    or (meters < boat_length / 10.0 and meters < drift_speed * seconds_between(from, to).least)
+}
 
 fn Swing.length(self) -> F64 { @radius * @angle.abs() + @run }
 
@@ -94,10 +132,18 @@ pub fn Leg.place_at(self, time: F64) -> Point {
       across_arc = turned(@leaving, half_angle.copysign(swing.angle))
       @from.place() + across_arc * (2.0 * swing.radius * half_angle.sin())
     }
+    :drift => {
+      proof {
+        whole_chord_arrives(@from.x, @to.x, done, 0.0)
+        whole_chord_arrives(@from.y, @to.y, done, 0.0)
+      }
+
+      @from.place() + @chord() * done
+    }
   }
 }
 
-// Returns the unit direction in which the bow is moving, or zero if it's waiting.
+// Returns the unit direction in which the bow is moving, or zero in a drift.
 pub fn Leg.direction_at(self, time: F64) -> Point {
   done = (time - @from.time) / @duration()
   left = 1.0 - done
@@ -110,6 +156,7 @@ pub fn Leg.direction_at(self, time: F64) -> Point {
       if left * swing.length() <= swing.run { return @arriving }
       turned(@leaving, (done * swing.length() / swing.radius).copysign(swing.angle))
     }
+    :drift => vec2(0.0, 0.0)
   }
 }
 
@@ -119,6 +166,7 @@ pub fn Leg.length_bound(self) -> F64 {
   match @shape {
     :sweep => (length + (@chord() * 3.0 - (@leaving + @arriving) * length).length()) / 2.0
     :swing(swing) => swing.length()
+    :drift => length
   }
 }
 
@@ -131,8 +179,14 @@ pub const rounding = 1e-6
 // A sweep that started more degrees than this from its chord would bend too abruptly.
 const sharpest_sweep = 60.0
 
-fn straight_leg(from: Waypoint, to: Waypoint) -> Leg {
-  direction = direction_of(to.place() - from.place()) else vec2(0.0, 0.0)
+fn straight_leg(from: Waypoint, to: Waypoint, boat_length: F64) -> Leg {
+  claim drifts_if_it_should(result, boat_length)
+
+  if drifts_between(from, to, boat_length) {
+    return Leg { from, to, leaving: vec2(0.0, 0.0), arriving: vec2(0.0, 0.0), shape: :drift }
+  }
+
+  direction = (to.place() - from.place()).normalize_or_zero()
   Leg { from, to, leaving: direction, arriving: direction, shape: :sweep }
 }
 
@@ -157,6 +211,7 @@ fn Leg.as_swing(self, leaving: Point, room: F64) -> Leg {
 // Reshapes the straight leg `next` to carry on smoothly from this one, the last that moved.
 fn Leg.followed_by(self, next: Leg, boat_length: F64) -> Leg {
   claim identical(result.from, next.from) and identical(result.to, next.to)
+  claim if moves(next) { moves(result) }
   claim if sets_off_straight(next) { carries_on(self, result) }
 
   turn = angle_between(@chord(), next.chord())
@@ -165,7 +220,7 @@ fn Leg.followed_by(self, next: Leg, boat_length: F64) -> Leg {
   // The boat may have arrived pointing past its chord, so it has more or less than `turn` to do.
   bend = angle_between(@arriving, next.leaving)
 
-  // This is how far the bow may stray from the chord. A wait counts as a chord of no length.
+  // This is how far the bow may stray from the chord. A drift counts as a chord of no length.
   length = next.chord().length()
   has_waited = next.from.time > @to.time
   room = if has_waited {
@@ -197,12 +252,27 @@ fn Leg.followed_by(self, next: Leg, boat_length: F64) -> Leg {
 // The angle between two directions, in radians, whichever way it turns.
 spec fn angle_apart(a: Point, b: Point) -> F64 { a.cross(b).atan2(a.dot(b)).abs() }
 
+spec fn meters_of(from: Waypoint, to: Waypoint) -> F64 {
+  vec2(to.x - from.x, to.y - from.y).length()
+}
+
 spec fn line_of(leg: Leg) -> Point { vec2(leg.to.x - leg.from.x, leg.to.y - leg.from.y) }
-spec fn moves(leg: Leg) -> Bool { not (line_of(leg).length() < 1e-100) }
+spec fn moves(leg: Leg) -> Bool { leg.shape is not :drift }
+
+// A leg is a drift if it's under both limits by more than rounding can explain. One that's on or
+// over either isn't, unless it goes nowhere.
+spec fn drifts_if_it_should(leg: Leg, boat_length: F64) -> Bool {
+  (meters, seconds) = (line_of(leg).length(), leg.to.time - leg.from.time)
+  if moves(leg) {
+    not (meters + 1e-6 < boat_length / 10.0 and meters + 1e-5 < 0.2 * seconds)
+  } else {
+    meters < 1e-100 or (meters < boat_length / 10.0 and meters < 0.2 * seconds)
+  }
+}
 
 spec fn sets_off_straight(leg: Leg) -> Bool {
   along = if moves(leg) { line_of(leg).normalize_or_zero() } else { vec2(0.0, 0.0) }
-  leg.shape is :sweep and identical(leg.leaving, along) and identical(leg.arriving, along)
+  leg.shape is not :swing(_) and identical(leg.leaving, along) and identical(leg.arriving, along)
 }
 
 // Where the lines turn by over 120 degrees, and a millionth of a radian for rounding, the boat
@@ -215,7 +285,7 @@ spec fn carries_on(before: Leg, after: Leg) -> Bool {
   }
 }
 
-// `earlier` has the legs before this one. Any waits among them are passed over.
+// `earlier` has the legs before this one. Any drifts among them are passed over.
 spec fn sets_off_well(earlier: [Leg], leg: Leg) -> Bool {
   if moves(leg) and last_move_in(earlier) is some(before) {
     carries_on(before, leg)
@@ -237,16 +307,19 @@ pub fn legs(waypoints: [Waypoint], boat_length: F64) -> List<Leg> {
     identical(leg.from, waypoints[index]) and identical(leg.to, waypoints[index + 1])
   }
 
-  // Each leg that moves carries on from the last one that did, whatever waits come between.
+  claim every leg in result { drifts_if_it_should(leg, boat_length) }
+
+  // Each leg that moves carries on from the last one that did, whatever drifts come between.
   claim every index, leg in result { sets_off_well(result[..index], leg) }
 
   var all = List<Leg>(), last_move: Leg? = none
   for index in 1..waypoints.size {
     invariant identical(last_move, last_move_in(all))
     invariant every at, leg in all { sets_off_well(all[..at], leg) }
+    invariant every leg in all { drifts_if_it_should(leg, boat_length) }
 
-    var leg = straight_leg(waypoints[index - 1], waypoints[index])
-    if not leg.is_wait() {
+    var leg = straight_leg(waypoints[index - 1], waypoints[index], boat_length)
+    if not leg.is_drift() {
       if last_move is some(previous) { leg = previous.followed_by(leg, boat_length) }
       last_move = leg
     }

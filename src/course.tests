@@ -47,7 +47,7 @@ test "the bow is never faster than the leg's bound" (moves: List<Move>) {
 }
 
 test "a leg has no jump or corner along its way" (moves: List<Move>) {
-  for leg in legs(course_of(moves), boat_length).filter(leg => not leg.is_wait()) {
+  for leg in legs(course_of(moves), boat_length).filter(leg => not leg.is_drift()) {
     places = List.filled_by(1001, step => {
       leg.place_at(leg.from.time + leg.duration() * F64(step) / 1000.0)
     })
@@ -101,8 +101,9 @@ test "a boat that waits stays put, and one that reverses doesn't overshoot" {
   }
 }
 
-// A leg of 1 mm to 1,000 km, which turns from the last by any tenth of a degree.
-data Reach { turn: Tenths, magnitude: Magnitude, waits_first: Bool }
+// A leg of 1 mm to 1,000 km, which turns from the last by any tenth of a degree. A short one is a
+// drift unless it's brisk.
+data Reach { turn: Tenths, magnitude: Magnitude, waits_first: Bool, is_brisk: Bool }
 type Tenths = Int where -1800 <= it <= 1800
 type Magnitude = Int where -30 <= it <= 60
 type Reaches = List<Reach> where 2 <= it.size <= 8
@@ -120,7 +121,7 @@ fn voyage(reaches: [Reach], size: u8, start: i32) -> (F64, List<Leg>) {
     bearing += (F64(reach.turn) / 10.0).to_radians()
     meters = 10.0.pow(F64(reach.magnitude) / 10.0)
     last = Waypoint {
-      time: last.time + 1e5,
+      time: last.time + if reach.is_brisk { meters } else { 1e5 },
       x: last.x + meters * bearing.cos(),
       y: last.y + meters * bearing.sin(),
     }
@@ -143,7 +144,7 @@ test "a boat of any size keeps near lines of any length, anywhere on the map" (
     (from, to) = (leg.from.place(), leg.to.place())
     line = (to - from).length()
     limit = max(length, min(line, line_before) / 10.0)
-    line_before = line
+    line_before = if leg.is_drift() { 0.0 } else { line }
 
     // A swing does its straying in the first moments of a long leg, so the times crowd there.
     for step in 0..=200 {
@@ -164,7 +165,7 @@ test "a leg starts at its waypoint, and really leaves and arrives the way that i
     expect (leg.place_at(leg.from.time) - leg.from.place()).length() <= 1e-6
     expect (leg.direction_at(leg.from.time) - leg.leaving).length() <= 1e-6
     expect (leg.direction_at(leg.to.time) - leg.arriving).length() <= 1e-6
-    expect leg.arriving.length().is_near(if leg.is_wait() { 0.0 } else { 1.0 }, 1e-9)
+    expect leg.arriving.length().is_near(if leg.is_drift() { 0.0 } else { 1.0 }, 1e-9)
   }
 }
 

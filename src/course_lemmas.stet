@@ -32,3 +32,9 @@ proof fn runs_agree(a: [Waypoint], b: [Waypoint], length: F64) {
     }
   }
 }
+
+proof fn longer_goes_farther(speed: F64, shorter: F64, longer: F64) {
+  require 0.0 < speed <= 100.0, -1e11 <= shorter <= longer <= 1e11
+
+  claim speed * shorter <= speed * longer
+}

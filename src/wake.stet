@@ -40,6 +40,10 @@ fn Hull.sail(edit self, leg: Leg, from: F64, to: F64) {
   claim identical(@bow, leg.place_at(to)) and identical(@length, old @length)
 
   (bow, travel, before) = (leg.place_at(to), leg.direction_at(to), @heading)
+  if leg.is_drift() {
+    @bow = bow
+    return
+  }
 
   // Going astern magnifies any angle to the track, so rounding alone would spin the hull around.
   is_dead_astern = @heading.dot(travel) < 0.0 and @heading.cross(travel).abs() < course.rounding
@@ -61,7 +65,7 @@ fn Hull.sail(edit self, leg: Leg, from: F64, to: F64) {
 // Steps have to be short enough that even the shortest waves of two neighbors are less than a cycle
 // apart. Otherwise they would add up where the real waves cancel.
 fn step_count(leg: Leg, band: Band) -> Int {
-  if leg.is_wait() { return 0 }
+  if leg.is_drift() { return 0 }
   cycles = leg.duration() / band.shortest_period() + leg.length_bound() * band.highest / tau
   cycles.ceil().to_int() else panic("a scene's ranges keep this small enough")
 }
@@ -72,6 +76,11 @@ fn Wake.follow(edit self, leg: Leg, now: F64) {
   claim identical(@hull.length, old @hull.length)
   claim if succeeds { identical(@hull.bow, leg.place_at(min(now, leg.to.time))) }
   claim adds_along(leg, @hull.length, now, old @trains, @trains)
+
+  // A drift turns no hull and makes no wave.
+  claim if leg.shape is :drift {
+    identical(@hull.heading, old @hull.heading) and identical(@trains, old @trains)
+  }
 
   count = step_count(leg, @band)
   var step_start = leg.from.time
@@ -109,7 +118,8 @@ spec fn is_during(leg: Leg, time: F64) -> Bool { leg.from.time <= time <= leg.to
 // One train is shed from where the bow was on this leg at the time, and the other from no more than
 // about a boat's length away along each axis. That this is just where the stern was is only tested.
 spec fn is_shed_on(leg: Leg, length: F64, at_bow: Train, at_stern: Train) -> Bool {
-  is_during(leg, at_bow.born)
+  leg.shape is not :drift
+    and is_during(leg, at_bow.born)
     and identical(at_bow.origin, leg.place_at(at_bow.born))
     and identical(at_stern.born, at_bow.born)
     and any heading: Direction { identical(at_stern.origin, at_bow.origin - heading * length) }
@@ -139,7 +149,8 @@ pub fn shed(boat: Boat, now: F64) -> Wake {
   claim before Leg.place_at(_, time) { not (time > now) }
   claim before Leg.direction_at(_, time) { not (time > now) }
 
-  // Trains come in pairs, and each pair is shed from where the boat was at the time.
+  // Trains come in pairs, and each pair is shed from where the boat was at the time, which
+  // wasn't on a drift.
   claim if succeeds {
     are_shed_along(course.legs(boat.course, boat.length), boat.length, result.trains)
   }
@@ -166,7 +177,7 @@ pub fn shed(boat: Boat, now: F64) -> Wake {
   proof legs_are_ordered(boat.course, legs)
 
   // A boat that hasn't moved yet points along its first move, if that has begun, or else east.
-  first_move = legs.first_where(leg => leg.from.time <= now and not leg.is_wait())
+  first_move = legs.first_where(leg => leg.from.time <= now and not leg.is_drift())
   heading = first_move?.leaving else vec2(1.0, 0.0)
   hull = Hull { length: boat.length, bow: boat.course[0].place(), heading }
   var wake = Wake { name: boat.name, hull, band: Band.of_hull(boat.length), trains: [] }

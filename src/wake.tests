@@ -258,9 +258,11 @@ test "a turn of just over 120 degrees is a reversal, even out of a bend or a wai
 }
 
 test "a move too small to square doesn't stretch the hull, or make the boat jump on its next leg" {
+  // At the second of these times, the move is too fast to be a drift.
+  time = each(1.0, 1e-200)
   waypoints = [
     Waypoint { time: 0.0, x: 0.0, y: 0.0 },
-    Waypoint { time: 1.0, x: each(1e-200, 2.7e-162, 1e-161, 1e-99), y: 0.0 },
+    Waypoint { time, x: each(1e-200, 2.7e-162, 1e-161, 1e-99), y: 0.0 },
     Waypoint { time: 41.0, x: 0.0, y: 200.0 },
   ]
   given = Boat { name: "a", length: 30.0, course: waypoints }
@@ -476,13 +478,16 @@ test "in a drift, a boat of any size slides steadily, keeps its heading and shed
   sailing = Boat { ..boat_making(moves), length }
   given = with_leg(sailing, at, drift.seconds(length), drift.offset(length))
   (from, to) = (given.course[at], given.course[at + 1])
-  before = study_of([given], from.time).wakes[0]
+
+  // At the waypoint itself, rounding may leave the last step of the leg before still under way.
+  before = study_of([given], from.time + 1e-6).wakes[0]
+  expect (before.hull.heading - study_of([given], from.time).wakes[0].hull.heading).length() < 1e-3
   for quarter in 1..=4 {
     share = F64(quarter) / 4.0
     now = min(from.time + (to.time - from.time) * share, to.time)
     during = study_of([given], now).wakes[0]
     expect (during.hull.bow - from.place().mix(to.place(), share)).length() < 1e-6
-    expect (during.hull.heading - before.hull.heading).length() < 1e-9
+    expect during.hull.heading == before.hull.heading
     expect during.trains.all(train => train.born < from.time)
   }
 }
