@@ -208,3 +208,12 @@ test "short legs at a good speed are sailed, and so is one of just 50 m/s" with 
       == "Dock: rocked most by Belle\n  0.332 m  Belle, highest at 33.5 s\n"
   })
 }
+
+test "a ferry that backs to within a centimeter of its start doesn't spin" with scenarios {
+  north = each(0.0, 0.01)
+  waypoints = [(0.0, 0.0, 0.0), (80.0, 320.0, 0.0), (100.0, 320.0, 0.0), (180.0, 0.0, north)]
+  with_tool(() => {
+    expect finding([float_boat_json("Ferry", waypoints, 20)], ("Dock", 214, -20))
+      == "Dock: rocked most by Ferry\n  0.253 m  Ferry, highest at 69.5 s\n"
+  })
+}
