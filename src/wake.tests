@@ -117,7 +117,7 @@ fn boat_making(moves: [Move]) -> Boat {
 
 // Returns the trains that the bow sheds on the way to each waypoint after the first.
 fn bow_trains_by_leg(given: Boat) -> List<List<Train>> {
-  at_bow = shed(given, 1e9).trains.chunks(2).map(pair => pair[0])
+  at_bow = shed(given, 1e10).trains.chunks(2).map(pair => pair[0])
   List.filled_by(given.course.size - 1, leg => {
     at_bow.filter(train => given.course[leg].time < train.born < given.course[leg + 1].time)
   })
@@ -510,4 +510,51 @@ test "a leg that's on or over either limit of a drift is sailed, wherever and wh
   })
 
   expect not shed(Boat { name: "a", length, course: waypoints }, 1e10).trains.is_empty()
+}
+
+// Runs out for 40 lengths and comes back as far, by this many degrees off dead astern.
+fn out_and_back(length: F64, degrees: F64, placing: Placing) -> Boat {
+  (run, angle) = (40.0 * length, degrees.to_radians())
+  places = [vec2(-run, 0.0), vec2(0.0, 0.0), vec2(-angle.cos(), angle.sin()) * run]
+  waypoints = List.filled_by(3, index => {
+    place = placing.place(places[index])
+    Waypoint { time: placing.time(F64(index) * 20.0 * length.sqrt()), x: place.x, y: place.y }
+  })
+
+  Boat { name: "a", length, course: waypoints }
+}
+
+type WithinADegree = Int where -1000 <= it <= 1000  // In thousandths of a degree.
+
+test "a hull stays astern all the way down any track within 1 degree of dead astern" (
+  off: WithinADegree,
+  placing: Placing,
+  size: u8,
+) {
+  length = [0.1, 9.0, 20.0, 300.0][Int(size) % 4]
+  for degrees in [F64(off) / 1000.0, 1.0, -1.0] {
+    given = out_and_back(length, degrees, placing)
+    outward = (given.course[1].place() - given.course[0].place()).normalize_or_zero()
+    expect (shed(given, 1e10).hull.heading - outward).length() < 1e-6
+    expect bow_trains_by_leg(given)[1].all(train => train.volume < 0.0)
+  }
+}
+
+test "at any greater angle, it swings around within three lengths" (
+  past: u16,
+  is_left: Bool,
+  placing: Placing,
+) {
+  degrees = 1.001 + F64(past % 58_000) / 1000.0
+  given = out_and_back(20.0, if is_left { degrees } else { -degrees }, placing)
+  for train in bow_trains_by_leg(given)[1] {
+    expect train.volume > 0.0 or (train.origin - given.course[1].place()).length() < 60.0
+  }
+}
+
+test "a hull backs past any number of waypoints, and swings around once its track bends away" {
+  wavering = [(0, 0, 0), (80, 400, 0), (100, 300, 0), (120, 200, 1), (140, 100, 1), (160, 0, 1)]
+  ferry = boat("a", 20.0, wavering[..] + [(200, -200, 10)])
+  expect shed(ferry, 160.0).hull.heading == vec2(1.0, 0.0)
+  expect shed(ferry, 200.0).hull.heading.x < -0.99
 }
