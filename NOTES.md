@@ -1,7 +1,6 @@
 # Notes
 
 ## Open questions
-- **Should a boat that doubles straight back stay astern?** It does now, however far it goes. If its way back is a hair off its way out, it backs for several lengths and then spins in midstream. The alternative is for every reversal to swing around within a length or two.
 - **Which of these are mistakes in a scene?** All are accepted now: two moorings with one name, boats whose names only look alike ("Belle" and "Belle "), and any speed, such as 300 m/s from times given in minutes. The alternative is to refuse them.
 - **Should the sheet make room for long names and many boats?** Now a verdict of over about 48 letters runs under the chart's lines, and the seventh boat has the first one's color. The alternative is to wrap the words and add a key.
 
@@ -21,7 +20,7 @@
 - Heights are compared in whole millimeters, as they're printed. In a tie, the name that sorts first is blamed, and the report names the others as tied.
 - The water is deep, still and open. Nothing reflects a wave.
 - A boat appears at its first waypoint's time, already under way, and stays at its last waypoint afterward. Starting, stopping and sudden changes of speed send out rings.
-- A boat that reverses goes astern until its hull swings around. If it backs along the line of its hull, to within a millionth of a radian, it stays astern all the way.
+- A boat that reverses goes astern until its hull swings around. It keeps its heading for as long as its track is within 1 degree of dead astern. That's measured from the hull as it lies, so small bends add up.
 - Where a course lies on the map, which way it faces and when it starts make no difference to its wake.
 - A boat that swings wide goes a little faster on that leg, so as to be on time.
 - In a turn of less than about half a boat's length in radius, the stern skids outward so that the bow still leads.

@@ -31,6 +31,14 @@ pub fn Hull.stern(self) -> Point { @bow - @heading * @length }
 // A hull going ahead points within 60 degrees of the way that its bow moves. This is the cosine.
 const least_alignment = 0.5
 
+// A hull that's backing keeps its heading while its track is within 1 degree of dead astern. This
+// is the sine.
+const astern_limit = (1.0.to_radians() + course.rounding).sin()
+
+fn Hull.is_backing_along(self, travel: Point) -> Bool {
+  @heading.dot(travel) < 0.0 and @heading.cross(travel).abs() <= astern_limit
+}
+
 // Moves the bow along a leg, from where it is at one time to where it is at another.
 //
 // The hull pivots about its middle, which doesn't slip sideways. So in a steady turn the stern
@@ -45,9 +53,9 @@ fn Hull.sail(edit self, leg: Leg, from: F64, to: F64) {
     return
   }
 
-  // Going astern magnifies any angle to the track, so rounding alone would spin the hull around.
-  is_dead_astern = @heading.dot(travel) < 0.0 and @heading.cross(travel).abs() < course.rounding
-  if not is_dead_astern {
+  // Going astern magnifies any angle to the track, so the least one would spin the hull around.
+  stays_astern = @is_backing_along(travel) and @heading.dot(leg.direction_at(from)) < 0.0
+  if not stays_astern {
     @heading = course.direction_of(bow - @middle()) else @heading
   }
 

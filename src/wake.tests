@@ -558,3 +558,13 @@ test "a hull backs past any number of waypoints, and swings around once its trac
   expect shed(ferry, 160.0).hull.heading == vec2(1.0, 0.0)
   expect shed(ferry, 200.0).hull.heading.x < -0.99
 }
+
+test "README.md's way around brings a boat back bow first" {
+  length = each(5.0, 20.0, 60.0)
+  ferry = boat("a", length, [(0, 0, 0), (80, 320, 0), (90, 350, 30), (100, 320, 60), (180, 0, 0)])
+  expect bow_trains_by_leg(ferry).all(trains => trains.all(train => train.volume > 0.0))
+
+  // A leg may end up to 30 degrees past its line.
+  homeward = vec2(-320.0, -60.0).normalize_or_zero()
+  expect shed(ferry, 180.0).hull.heading.dot(homeward) >= 30.0.to_radians().cos()
+}
