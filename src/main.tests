@@ -217,3 +217,22 @@ test "a ferry that backs to within a centimeter of its start doesn't spin" with 
       == "Dock: rocked most by Ferry\n  0.253 m  Ferry, highest at 69.5 s\n"
   })
 }
+
+// A mistake is refused whatever the moment shown, and nothing is saved.
+fn expect_refused(source: Str, message: Str) {
+  write_file("bad.json", source)
+  for at in ["", "--at -5", "--at 60"] {
+    expect run_command("bad.json -o out.svg --width 6 --height 4 {at}")
+      == refusal("bad.json: {message}")
+    expect read_file_bytes("out.svg") is none
+  }
+}
+
+test "a leg of over 50 m/s is refused" with scenarios {
+  with_tool(() => {
+    expect_refused(
+      scene_with([boat_json("Belle", [(0, 0, 0), (1, 300, 0)], 30)], ("Dock", 80, 30)),
+      `"Belle" goes at 300 m/s from 0 s to 1 s, and the limit is 50 m/s`,
+    )
+  })
+}
