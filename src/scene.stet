@@ -44,8 +44,22 @@ fn names_differ(boats: [Boat]) -> Bool {
 
 pub fn Mooring.place(self) -> Point { vec2(@x, @y) }
 
+// No leg is faster than 50 m/s, with 2 mm allowed for the rounding of its times and places.
+pub spec fn has_fair_speeds(boat: Boat) -> Bool {
+  every index in 1..boat.course.size {
+    (from, to) = (boat.course[index - 1], boat.course[index])
+    vec2(to.x - from.x, to.y - from.y).length() <= 50.0 * (to.time - from.time) + 0.002
+  }
+}
+
 // A misspelled field is an error, so that it can't be ignored without a word.
-pub fn parse(source: [u8]) -> Scene { json.decode_strict<Scene>(source, accepts_non_finite: false) }
+pub fn parse(source: [u8]) -> Scene {
+  claim if succeeds {
+    every boat in result.boats { has_fair_speeds(boat) }
+  }
+
+  json.decode_strict<Scene>(source, accepts_non_finite: false)
+}
 
 // Returns when the last boat reaches the end of its course, or 0 if there are no boats.
 pub fn Scene.end_time(self) -> Seconds {

@@ -40,3 +40,50 @@ test "each mistake is pointed out" {
   expect problem_after(`"x": 5`, `"x": 5, "x": 6`) == "moorings[0].x: appears twice"
   expect problem_after("moorings", "mooring").starts_with("mooring: ")
 }
+
+fn is_accepted(given: Scene) -> Bool {
+  _ = parse(json.encode(given)) catch _ { return false }
+  true
+}
+
+// A leg at some millionths over or under 50 m/s, on any bearing.
+data Dash { excess: Excess, bearing: u8, tenths_of_seconds: Tenths }
+type Dashes = List<Dash> where 1 <= it.size <= 3
+type Tenths = Int where 1 <= it <= 600
+
+table Excess | millionths: F64 {
+  stopped    | -1e6
+  just_under | -100.0
+  exactly    | 0.0
+  just_over  | 100.0
+  far_over   | 59e6
+}
+
+test "a scene is refused just when some leg of some boat is over 50 m/s, on any map and clock" (
+  courses: [Dashes; 2],
+  is_on_grid: Bool,
+  has_unix_times: Bool,
+) {
+  var boats = List<Boat>()
+  for index, dashes in courses {
+    origin = if is_on_grid { 5_000_000.1 } else { 0.1 }
+    var last = Waypoint { time: if has_unix_times { 1.8e9 } else { 0.1 }, x: origin, y: -origin }
+    var waypoints: List<Waypoint> = [last]
+    for dash in dashes {
+      seconds = F64(dash.tenths_of_seconds) / 10.0
+      meters = seconds * 50.0 * (1.0 + dash.excess.millionths / 1e6)
+      last = Waypoint {
+        time: last.time + seconds,
+        x: last.x + meters * F64(dash.bearing).cos(),
+        y: last.y + meters * F64(dash.bearing).sin(),
+      }
+
+      waypoints.push(last)
+    }
+
+    boats.push(Boat { name: "Boat {index}", length: 30.0, course: waypoints })
+  }
+
+  expect is_accepted(Scene { sun: Sun { azimuth: 0.0 }, boats, view: none })
+    == courses.all(dashes => dashes.all(dash => dash.excess.millionths <= 0.0))
+}
