@@ -1,7 +1,7 @@
 # Notes
 
 ## Open questions
-- **Which of these are mistakes in a scene?** All are accepted now: two moorings with one name, boats whose names only look alike ("Belle" and "Belle "), and any speed, such as 300 m/s from times given in minutes. The alternative is to refuse them.
+- **Which of these are mistakes in a scene?** All are accepted now: two moorings with one name, and boats whose names only look alike ("Belle" and "Belle "). The alternative is to refuse them.
 - **Should the sheet make room for long names and many boats?** Now a verdict of over about 48 letters runs under the chart's lines, and the seventh boat has the first one's color. The alternative is to wrap the words and add a key.
 
 ## Rules that must always hold
@@ -11,7 +11,7 @@
 4. Long waves travel faster than short ones, so a wake has the angle and the spacing of a real one.
 5. A boat is at each of its waypoints at the time that I gave. Between two, its bow stays within one boat length of the straight line that joins them, or within a tenth of the shorter of that line and the one before it, if that's more. After a wait, it stays within one boat length.
 6. A boat reverses only where my course turns by more than 120 degrees, measured between the straight lines into and out of a waypoint, or before and after a wait. Everywhere else its track has no corner.
-7. A mistake in my scene is pointed out, and never drawn as something else. My scene file is never overwritten.
+7. A mistake in my scene is pointed out, and never drawn as something else. A scene with a leg of over 50 m/s is refused, whatever the moment shown, and nothing is saved. My scene file is never overwritten.
 8. A drift turns no hull and makes no wave, and in every other rule it counts as a wait. It's a leg that's both shorter than a tenth of the boat's length and slower than 0.2 m/s, along its straight line. The boat slides steadily along that line.
 
 ## Other rules

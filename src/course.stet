@@ -87,6 +87,18 @@ fn drifts_between(from: Waypoint, to: Waypoint, boat_length: F64) -> Bool {
     or (meters < boat_length / 10.0 and meters < drift_speed * seconds_between(from, to).least)
 }
 
+// No leg may be faster than this along its straight line, in meters a second.
+pub const top_speed = 50.0
+
+pub fn is_too_fast(from: Waypoint, to: Waypoint) -> Bool {
+  spec meters = meters_of(from, to)
+  spec seconds = to.time - from.time
+  claim if result { meters > 50.0 * seconds } else { meters <= 50.0 * seconds + 0.002 }
+
+  proof longer_goes_farther(50.0, seconds, seconds_between(from, to).most)
+  meters_between(from, to).least > top_speed * seconds_between(from, to).most
+}
+
 fn Swing.length(self) -> F64 { @radius * @angle.abs() + @run }
 
 fn angle_between(from: Point, to: Point) -> F64 { from.cross(to).atan2(from.dot(to)) }

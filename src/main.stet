@@ -1,6 +1,7 @@
 // The wakes command. It reads the arguments and the scene, and is the only module that uses ports.
 import cli
 import io
+import json
 import system
 import ./course { Seconds }
 import ./frame { Frame, Pixels }
@@ -43,10 +44,15 @@ fn read_scene(file: cli.File) -> Scene {
   }
 
   source = io.read(file.path()) catch e { fail Failure.bad_input("{e}") }
-  scene.parse(source) catch e {
-    line = e.offset.map(offset => ":{source.first_items(offset).count(byte => byte == '\n') + 1}")
-      else ""
-    fail Failure.bad_input("{file.text()}{line}: {e}")
+  scene.parse(source) catch failure {
+    match failure {
+      json.Error(e) => {
+        line =
+          e.offset.map(at => ":{source.first_items(at).count(byte => byte == '\n') + 1}") else ""
+        fail Failure.bad_input("{file.text()}{line}: {e}")
+      }
+      scene.Mistake(e) => fail Failure.bad_input("{file.text()}: {e.message}")
+    }
   }
 }
 

@@ -1,7 +1,8 @@
-// What the illustrator writes in a scene file. The types refuse anything that can't be drawn.
+// What the illustrator writes in a scene file. The types refuse anything that can't be drawn, and
+// `parse` refuses what she can't have meant.
 import json { Json }
 import vectors { vec2 }
-import ./course { Coordinate, Point, Seconds, Waypoint }
+import ./course { Coordinate, Point, Seconds, Waypoint, is_too_fast, top_speed }
 
 pub type Name = Text where is_name(it), "must be a line of text that isn't blank"
 pub type BoatLength = F64 where 0.1 <= it <= 1000.0, "must be 0.1 to 1000 meters"
@@ -44,6 +45,31 @@ fn names_differ(boats: [Boat]) -> Bool {
 
 pub fn Mooring.place(self) -> Point { vec2(@x, @y) }
 
+// A mistake that lies between fields, each of which is in its range.
+pub data Mistake { message: Text }
+
+// Rounds a speed that's over the limit, but never so far that it seems to be on it.
+fn shown_speed(speed: F64) -> F64 {
+  for places in 1..=15 {
+    if speed.round_to(places) > top_speed { return speed.round_to(places) }
+  }
+
+  speed
+}
+
+fn check_speeds(boat: Boat) {
+  claim if succeeds { has_fair_speeds(boat) }
+
+  for index in 1..boat.course.size {
+    (from, to) = (boat.course[index - 1], boat.course[index])
+    if is_too_fast(from, to) {
+      speed = shown_speed((to.place() - from.place()).length() / (to.time - from.time))
+      leg = "{speed} m/s from {from.time} s to {to.time} s"
+      fail Mistake { message: "\"{boat.name}\" goes at {leg}, and the limit is {top_speed} m/s" }
+    }
+  }
+}
+
 // No leg is faster than 50 m/s, with 2 mm allowed for the rounding of its times and places.
 pub spec fn has_fair_speeds(boat: Boat) -> Bool {
   every index in 1..boat.course.size {
@@ -58,7 +84,10 @@ pub fn parse(source: [u8]) -> Scene {
     every boat in result.boats { has_fair_speeds(boat) }
   }
 
-  json.decode_strict<Scene>(source, accepts_non_finite: false)
+  given = json.decode_strict<Scene>(source, accepts_non_finite: false)
+  for boat in given.boats { check_speeds(boat) }
+
+  given
 }
 
 // Returns when the last boat reaches the end of its course, or 0 if there are no boats.

@@ -9,7 +9,13 @@ const sample = """
   """
 
 fn problem_after(from: Str, to: Str) -> Text {
-  _ = parse(sample.replace(from, to)) catch e { return "{e.path}: {e.reason}" }
+  _ = parse(sample.replace(from, to)) catch failure {
+    return match failure {
+      json.Error(e) => "{e.path}: {e.reason}"
+      Mistake(e) => e.message
+    }
+  }
+
   "accepted"
 }
 
@@ -86,4 +92,15 @@ test "a scene is refused just when some leg of some boat is over 50 m/s, on any 
 
   expect is_accepted(Scene { sun: Sun { azimuth: 0.0 }, boats, view: none })
     == courses.all(dashes => dashes.all(dash => dash.excess.millionths <= 0.0))
+}
+
+test "a leg that's too fast is given its own times, and a speed that's plainly over the limit" {
+  (end, words) = each(
+    (`"time": 5.25, "x": 60`, "240 m/s from 5 s to 5.25 s"),
+    (`"time": 5.9, "x": 60`, "66.7 m/s from 5 s to 5.9 s"),
+    (`"time": 20, "x": 750.01`, "50.001 m/s from 5 s to 20 s"),
+  )
+  expect problem_after(`"time": 20, "x": 60`, end)
+    == "\"Dart\" goes at {words}, and the limit is 50 m/s"
+  expect problem_after(`"time": 50`, `"time": 5e-324`).starts_with(`"Belle" goes at Infinity m/s`)
 }
