@@ -236,3 +236,16 @@ test "a leg of over 50 m/s is refused" with scenarios {
     )
   })
 }
+
+test "two moorings with one name are refused" with scenarios {
+  with_tool(() => {
+    expect_refused(river.replace("Far pool", "Dock"), `two moorings are named "Dock"`)
+  })
+}
+
+test "two boats with one name are refused, whatever spaces are at its ends" with scenarios {
+  name = each("Belle ", " Belle", "Belle")
+  with_tool(() => {
+    expect_refused(river.replace("Dart", name), `two boats are named "Belle"`)
+  })
+}
