@@ -37,6 +37,7 @@ Options is cli.Cli {
 type Failure = bad_input(Text) | write_failed(Text)
 
 fn read_scene(file: cli.File) -> Scene {
+  claim if succeeds { scene.is_sound(result) }
   claim if succeeds {
     any io.read(path, _) returned source {
       path == file.path() and scene.parse(source) returns parsed and identical(result, parsed)
@@ -117,6 +118,10 @@ fn run(options: Options) {
     after picture.paint(_, _) returned _ { is_found_apart(out, options.scene) }
       and after sheet.render(_, _) returned _ { is_found_apart(out, options.scene) }
   }
+
+  // Nothing is saved or reported for a scene with an impossible speed or a repeated name.
+  claim before io.save_or_print(_, _) { any read_scene(_) returned given { scene.is_sound(given) } }
+  claim before io.write_stdout(_) { any read_scene(_) returned given { scene.is_sound(given) } }
 
   // The picture and the report are both made from that study.
   claim before save_picture(study, view, _, _) {

@@ -1,6 +1,7 @@
 // What the illustrator writes in a scene file. The types refuse anything that can't be drawn, and
 // `parse` refuses what she can't have meant.
 import json { Json }
+import unicode
 import vectors { vec2 }
 import ./course { Coordinate, Point, Seconds, Waypoint, is_too_fast, top_speed }
 
@@ -71,18 +72,29 @@ fn check_speeds(boat: Boat) {
 }
 
 // No leg is faster than 50 m/s, with 2 mm allowed for the rounding of its times and places.
-pub spec fn has_fair_speeds(boat: Boat) -> Bool {
+spec fn has_fair_speeds(boat: Boat) -> Bool {
   every index in 1..boat.course.size {
     (from, to) = (boat.course[index - 1], boat.course[index])
     vec2(to.x - from.x, to.y - from.y).length() <= 50.0 * (to.time - from.time) + 0.002
   }
 }
 
+spec fn are_told_apart(names: [Text]) -> Bool {
+  every later in 0..names.size {
+    every earlier in 0..later { unicode.trim(names[earlier]) != unicode.trim(names[later]) }
+  }
+}
+
+// It has no impossible speed and no repeated name.
+pub spec fn is_sound(given: Scene) -> Bool {
+  are_told_apart(given.boats.map(boat => boat.name))
+    and are_told_apart(given.moorings.map(mooring => mooring.name))
+    and every boat in given.boats { has_fair_speeds(boat) }
+}
+
 // A misspelled field is an error, so that it can't be ignored without a word.
 pub fn parse(source: [u8]) -> Scene {
-  claim if succeeds {
-    every boat in result.boats { has_fair_speeds(boat) }
-  }
+  claim if succeeds { is_sound(result) }
 
   given = json.decode_strict<Scene>(source, accepts_non_finite: false)
   for boat in given.boats { check_speeds(boat) }

@@ -47,8 +47,8 @@ test "each mistake is pointed out" {
   expect problem_after("moorings", "mooring").starts_with("mooring: ")
 }
 
-fn is_accepted(given: Scene) -> Bool {
-  _ = parse(json.encode(given)) catch _ { return false }
+fn is_accepted(source: Str) -> Bool {
+  _ = parse(source) catch _ { return false }
   true
 }
 
@@ -90,7 +90,7 @@ test "a scene is refused just when some leg of some boat is over 50 m/s, on any 
     boats.push(Boat { name: "Boat {index}", length: 30.0, course: waypoints })
   }
 
-  expect is_accepted(Scene { sun: Sun { azimuth: 0.0 }, boats, view: none })
+  expect is_accepted(json.encode(Scene { sun: Sun { azimuth: 0.0 }, boats, view: none }))
     == courses.all(dashes => dashes.all(dash => dash.excess.millionths <= 0.0))
 }
 
@@ -103,4 +103,42 @@ test "a leg that's too fast is given its own times, and a speed that's plainly o
   expect problem_after(`"time": 20, "x": 60`, end)
     == "\"Dart\" goes at {words}, and the limit is 50 m/s"
   expect problem_after(`"time": 50`, `"time": 5e-324`).starts_with(`"Belle" goes at Infinity m/s`)
+}
+
+// These differ by a capital or by a space inside, so they're all different names.
+table Word | letters: Str {
+  plain    | "Old Dock"
+  lower    | "old dock"
+  spaced   | "Old  Dock"
+  joined   | "OldDock"
+}
+
+table Padding | spaces: Str {
+  nothing     | ""
+  one         | " "
+  two         | "  "
+  no_break    | "\u{a0}"
+  ideographic | "\u{3000}"
+}
+
+data Spelling { before: Padding, word: Word, after: Padding }
+type Spellings = List<Spelling> where it.size <= 4
+
+fn Spelling.name(self) -> Text { "{@before.spaces}{@word.letters}{@after.spaces}" }
+
+fn has_repeat(names: [Spelling]) -> Bool {
+  Word.all.any(word => names.count(name => name.word == word) > 1)
+}
+
+test "a scene is refused just when two boats or two moorings differ only by spaces at the ends" (
+  boats: Spellings,
+  moorings: Spellings,
+) {
+  waypoints = `[{"time": 0, "x": 0, "y": 0}, {"time": 9, "x": 9, "y": 0}]`
+  fleet =
+    boats.map(boat => "\{\"name\": \"{boat.name()}\", \"length\": 9, \"course\": {waypoints}}")
+  bank = moorings.map(mooring => "\{\"name\": \"{mooring.name()}\", \"x\": 0, \"y\": 0}")
+  lists = "\"boats\": [{fleet.join(", ")}], \"moorings\": [{bank.join(", ")}]"
+  expect is_accepted("\{\"sun\": \{\"azimuth\": 0}, {lists}}")
+    == not (has_repeat(boats) or has_repeat(moorings))
 }
