@@ -1,7 +1,6 @@
 # Notes
 
 ## Open questions
-- **Which of these are mistakes in a scene?** All are accepted now: two moorings with one name, and boats whose names only look alike ("Belle" and "Belle "). The alternative is to refuse them.
 - **Should the sheet make room for long names and many boats?** Now a verdict of over about 48 letters runs under the chart's lines, and the seventh boat has the first one's color. The alternative is to wrap the words and add a key.
 
 ## Rules that must always hold
@@ -11,7 +10,7 @@
 4. Long waves travel faster than short ones, so a wake has the angle and the spacing of a real one.
 5. A boat is at each of its waypoints at the time that I gave. Between two, its bow stays within one boat length of the straight line that joins them, or within a tenth of the shorter of that line and the one before it, if that's more. After a wait, it stays within one boat length.
 6. A boat reverses only where my course turns by more than 120 degrees, measured between the straight lines into and out of a waypoint, or before and after a wait. Everywhere else its track has no corner.
-7. A mistake in my scene is pointed out, and never drawn as something else. A scene with a leg of over 50 m/s is refused, whatever the moment shown, and nothing is saved. My scene file is never overwritten.
+7. A mistake in my scene is pointed out, and never drawn as something else. A scene with a leg of over 50 m/s or a repeated name is refused, whatever the moment shown, and nothing is saved. My scene file is never overwritten.
 8. A drift turns no hull and makes no wave, and in every other rule it counts as a wait. It's a leg that's both shorter than a tenth of the boat's length and slower than 0.2 m/s, along its straight line. The boat slides steadily along that line.
 
 ## Other rules
@@ -30,5 +29,6 @@
 - A wave height is for one boat alone, from its highest crest to its lowest trough in the whole record. Boats under 5 mm aren't listed or charted.
 - Waves fade out completely in 100 × sqrt(length / g) seconds, which is about three minutes for a 30 m boat.
 - Slopes are exaggerated so that faint waves show, and a sun above 50 degrees shades as if it were at 50. Waves that are too fine for the pixels are left out of the picture, but not out of the records.
-- Boats need different names, and a course needs two or more waypoints with rising times. An unknown field is an error.
+- Any kind of space at a name's end is ignored when names are compared, such as a no-break space. A name is still shown and sorted as it's written.
+- A course needs two or more waypoints with rising times. An unknown field is an error.
 - The spec gives no limits, so these are only what the arithmetic and memory need: boats of 0.1 to 1,000 m, places within 100,000 km of 0, times within 10 billion seconds of 0, and 16,384 pixels a side. A boat is refused if it would shed over 10 million trains by the moment shown, which is about ten days' running for a 30 m boat.

@@ -120,8 +120,13 @@ fn run(options: Options) {
   }
 
   // Nothing is saved or reported for a scene with an impossible speed or a repeated name.
-  claim before io.save_or_print(_, _) { any read_scene(_) returned given { scene.is_sound(given) } }
-  claim before io.write_stdout(_) { any read_scene(_) returned given { scene.is_sound(given) } }
+  claim before io.save_or_print(_, _) {
+    any read_scene(_) returned given { scene.is_sound(given) }
+  }
+
+  claim before io.write_stdout(_) {
+    any read_scene(_) returned given { scene.is_sound(given) }
+  }
 
   // The picture and the report are both made from that study.
   claim before save_picture(study, view, _, _) {

@@ -14,7 +14,7 @@ pub type ViewWidth = F64 where 0.1 <= it <= 1e8, "must be 0.1 meters to 100,000 
 pub type Course = List<Waypoint>
   where it.size >= 2 and times_rise(it), "needs two or more waypoints, each later than the last"
 
-pub type Fleet = List<Boat> where names_differ(it), "must each have a different name"
+pub type Fleet = List<Boat> where names_differ(it)
 
 pub data Boat is Json { name: Name, length: BoatLength, course: Course }
 pub data Mooring is Json { name: Name, x: Coordinate, y: Coordinate }
@@ -25,7 +25,11 @@ pub data Sun is Json { azimuth: Azimuth, elevation: Elevation = 35.0 }
 // The middle of the picture, and how many meters it shows from west to east.
 pub data View is Json { x: Coordinate, y: Coordinate, width: ViewWidth }
 
-pub data Scene is Json { sun: Sun, boats: Fleet, moorings: List<Mooring> = [], view: View? }
+pub data Scene { sun: Sun, boats: Fleet, moorings: List<Mooring> = [], view: View? }
+
+// A scene as it's written. Its boats aren't a Fleet yet, since that couldn't say which name
+// repeats.
+data Draft is Json { sun: Sun, boats: List<Boat>, moorings: List<Mooring> = [], view: View? }
 
 // XML has no way to write the characters U+FFFE and U+FFFF.
 fn is_name(text: Str) -> Bool {
@@ -71,6 +75,19 @@ fn check_speeds(boat: Boat) {
   }
 }
 
+// Names are the same if they differ only by spaces at their ends.
+fn check_names(names: [Text], owners: Str) {
+  claim succeeds == are_told_apart(names)
+
+  var seen = Set<Text>()
+  for name in names {
+    trimmed = unicode.trim(name)
+    if not seen.add(trimmed) {
+      fail Mistake { message: "two {owners} are named \"{trimmed}\"" }
+    }
+  }
+}
+
 // No leg is faster than 50 m/s, with 2 mm allowed for the rounding of its times and places.
 spec fn has_fair_speeds(boat: Boat) -> Bool {
   every index in 1..boat.course.size {
@@ -96,10 +113,13 @@ pub spec fn is_sound(given: Scene) -> Bool {
 pub fn parse(source: [u8]) -> Scene {
   claim if succeeds { is_sound(result) }
 
-  given = json.decode_strict<Scene>(source, accepts_non_finite: false)
-  for boat in given.boats { check_speeds(boat) }
+  Draft { sun, boats, moorings, view } =
+    json.decode_strict<Draft>(source, accepts_non_finite: false)
+  check_names(boats.map(boat => boat.name), "boats")
+  check_names(moorings.map(mooring => mooring.name), "moorings")
+  for boat in boats { check_speeds(boat) }
 
-  given
+  Scene { sun, boats, moorings, view }
 }
 
 // Returns when the last boat reaches the end of its course, or 0 if there are no boats.

@@ -36,7 +36,7 @@ test "each mistake is pointed out" {
   expect problem_after(`"time": 20`, `"time": 5`) == unordered
   expect problem_after(`"time": 20`, `"time": 4`) == unordered
   expect problem_after(`, {"time": 20, "x": 60, "y": 9}`, "") == unordered
-  expect problem_after("Dart", "Belle") == "boats: must each have a different name"
+  expect problem_after("Dart", "Belle") == `two boats are named "Belle"`
   expect problem_after(`"length": 8`, `"length": 0`)
     == "boats[1].length: must be 0.1 to 1000 meters"
   expect problem_after("300", "361") == "sun.azimuth: must be 0 to 360 degrees"
@@ -90,7 +90,7 @@ test "a scene is refused just when some leg of some boat is over 50 m/s, on any 
     boats.push(Boat { name: "Boat {index}", length: 30.0, course: waypoints })
   }
 
-  expect is_accepted(json.encode(Scene { sun: Sun { azimuth: 0.0 }, boats, view: none }))
+  expect is_accepted(json.encode(Draft { sun: Sun { azimuth: 0.0 }, boats, view: none }))
     == courses.all(dashes => dashes.all(dash => dash.excess.millionths <= 0.0))
 }
 
