@@ -1,5 +1,6 @@
 // These tests run the real main on a simulated machine.
 import server/scenarios { CommandResult, read_file, read_file_bytes, run_command, write_file }
+import ./reading { lettering_in }
 
 const river = """
   \{"sun": \{"azimuth": 300}, "view": \{"x": 60, "y": 35, "width": 170},
@@ -247,5 +248,64 @@ test "two boats with one name are refused, whatever spaces are at its ends" with
   name = each("Belle ", " Belle", "Belle")
   with_tool(() => {
     expect_refused(river.replace("Dart", name), `two boats are named "Belle"`)
+  })
+}
+
+const town_quay = "Town Quay by the old customs house and fish market"
+const queen = "Mississippi Queen of the Western Waters"
+
+const eight_names: List<Text> = [
+  "Delta Belle",
+  "Kingfisher",
+  queen,
+  "Heron",
+  "Otter",
+  "Pike",
+  "Swan",
+  "Teal",
+]
+
+// Eight boats run abreast past three moorings.
+fn crowded_river() -> Text {
+  boats = List.filled_by(8, n => boat_json(eight_names[n], [(0, 0, 20 * n), (40, 180, 20 * n)], 15))
+  others = `{"name": "Dock", "x": 60, "y": -10}, {"name": "Top", "x": 60, "y": 150}`
+  scene_with(boats.map(text => text[..]), (town_quay, 60, 42))
+    .replace(`"y": 42}`, "\"y\": 42}, {others}")
+}
+
+test "long names are wrapped clear of the chart's lines, and the report keeps them whole"
+    with scenarios {
+  with_tool(() => {
+    (text, saved) = draw(crowded_river(), "", "out.svg")
+    expect text == """
+      Wave heights from crest to trough, up to 40 s
+
+      {town_quay}: rocked most by {queen}
+        0.361 m  {queen}, highest at 15.7 s
+        0.173 m  Heron, highest at 27.6 s
+        0.150 m  Kingfisher, highest at 28.5 s
+        0.072 m  Otter, highest at 38.2 s
+        0.041 m  Delta Belle, highest at 39 s
+        0.005 m  Pike, highest at 33.6 s
+
+      Dock: rocked most by Delta Belle
+        0.242 m  Delta Belle, highest at 21.8 s
+        0.118 m  Kingfisher, highest at 34.5 s
+        0.006 m  {queen}, highest at 32.6 s
+
+      Top: rocked most by Teal
+        0.242 m  Teal, highest at 21.8 s
+        0.118 m  Swan, highest at 34.5 s
+        0.006 m  Pike, highest at 32.6 s
+
+      """
+
+    // The chart begins at y = 1000, and its lines at x = 400.
+    rows = lettering_in(saved.utf8_lossy()).filter(row => row.y > 1000.0 and row.x < 400.0)
+    expect rows.all(row => row.right() < 400.0)
+    expect rows
+      .map(row => row.words.trim())
+      .join(" ")
+      .starts_with("{town_quay} rocked most by {queen} 0.361 m from crest to trough Dock rocked")
   })
 }
