@@ -1,5 +1,7 @@
+import ./blame { Impact }
 import ./helpers { boat, study_of }
-import ./record { Spell }
+import ./reading { attribute, lettering_in, number_in }
+import ./record { Extremes, Spell }
 import ./scene { Mooring }
 
 fn outline_of(levels: [F32], end: F64) -> Text {
@@ -30,8 +32,76 @@ test "each mooring gets a strip with its verdict, in the color of the boat" {
 
   moorings = [Mooring { name: "Dock", x: 30.0, y: 9.0 }, Mooring { name: "Pool", x: 9e3, y: 0.0 }]
   study.findings = moorings.map(mooring => blame.investigate(mooring, study.wakes, 20.0))
-  drawn = render(study, 0.0).map(part => part.text()).join("")
+  drawn = markup_of(study)
   expect drawn.contains(`fill="#7fe0ff">rocked most by Belle<`)
     and drawn.contains(">rocked by no boat<")
   expect drawn.count(`stroke="#7fe0ff"`) == 1 and not drawn.contains("#ffd166")
+}
+
+// A run of one printable ASCII character, or of a wide one from outside it.
+data Run { letter: u8, count: u8, ends_word: Bool }
+type Runs = List<Run> where it.size <= 6
+
+// The number keeps names apart.
+fn name_of(number: Int, runs: [Run]) -> Text {
+  var name = "{number}"
+  for run in runs {
+    letter = if run.letter < 200 { "{Char(32 + run.letter % 95)}" } else { "⛵" }
+    name.add(letter.repeat(1 + Int(run.count) % 40) + if run.ends_word { " " } else { "" })
+  }
+
+  name
+}
+
+// At each mooring, these boats tie.
+fn study_with(names: [Text], moorings: [(Text, List<Text>)]) -> Study {
+  var study = study_of(names.map(name => boat(name, 9.0, [(0, 0, 0), (1, 0, 0)])), 0.0)
+  record = Record { spells: [Spell { start: 0.0, interval: 1.0, levels: [0.0, 0.1, -0.1] }] }
+  extremes = Extremes { crest: 0.1, trough: -0.1 }
+  study.findings = moorings.map(((name, felt)) => {
+    impacts = felt.map(each_boat => Impact { boat: each_boat, record, extremes, height_mm: 200 })
+    Finding { mooring: Mooring { name, x: 0.0, y: 0.0 }, impacts }
+  })
+
+  study
+}
+
+fn markup_of(study: Study) -> Text { render(study, 0.0).map(part => part.text()).join("") }
+
+test "every letter of a strip is shown, clear of the lines and of other strips, whatever the names" (
+  boats: [Runs; 3],
+  moorings: [(Runs, u8); 3],
+) {
+  names = List.filled_by(3, n => name_of(n, boats[n]))
+  study = study_with(
+    names,
+    List.filled_by(3, n => (name_of(n, moorings[n].0), copy names[..Int(moorings[n].1) % 4])),
+  )
+  drawn = markup_of(study)
+  rows = lettering_in(drawn).filter(row => row.x == 24.0)
+  expect rows.all(row => row.right() <= 390.0)
+  for at in 1..rows.size { expect rows[at].y - rows[at - 1].y >= 20.0 }
+
+  // Each strip has a line for still water, and its waves swing 42 to either side.
+  middles = drawn.lines()
+    .filter(line => line.contains(`H1460"`))
+    .map(line => number_in(attribute(line, "d").trim_prefix("M400 ").trim_suffix("H1460")))
+  expect middles.size == 3
+  var next = 0, bottom = 0.0
+  for index, finding in study.findings {
+    height_words = if finding.impacts.is_empty() { "" } else { "0.200 m from crest to trough" }
+    wanted = finding.mooring.name + report.verdict(finding) + height_words
+    var shown = ""
+    top = min(rows[next].y - 17.0, middles[index] - 42.0)
+    while shown.size < wanted.size {
+      shown.add(rows[next].words)
+      next += 1
+    }
+
+    expect shown == wanted
+    expect top >= bottom + 10.0 and rows[next - 1].y > middles[index] - 17.0
+    bottom = max(rows[next - 1].y + 5.0, middles[index] + 42.0)
+  }
+
+  expect next == rows.size and bottom <= height(study) - 30.0
 }
