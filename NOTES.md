@@ -1,7 +1,7 @@
 # Notes
 
 ## Open questions
-- **Should the sheet make room for long names and many boats?** Now a verdict of over about 48 letters runs under the chart's lines, and the seventh boat has the first one's color. The alternative is to wrap the words and add a key.
+- **Should the sheet make room for long names and many boats?** Now the seventh boat has the first one's color. The alternative is to add a key.
 
 ## Rules that must always hold
 1. A boat makes no waves from parts of its course that it hasn't reached yet. The waypoint that it's steering for may shape that leg's curve, and no later one may.
@@ -28,6 +28,7 @@
 - A leg that's written just on a limit counts as on it, however its numbers are rounded as they're read.
 - A wave height is for one boat alone, from its highest crest to its lowest trough in the whole record. Boats under 5 mm aren't listed or charted.
 - Waves fade out completely in 100 × sqrt(length / g) seconds, which is about three minutes for a 30 m boat.
+- A strip's words are wrapped at spaces, and the strip grows to hold them. A word that's too long for a row is split, with no hyphen. The viewer chooses the font, so rows leave room for a wide one.
 - Slopes are exaggerated so that faint waves show, and a sun above 50 degrees shades as if it were at 50. Waves that are too fine for the pixels are left out of the picture, but not out of the records.
 - Any kind of space at a name's end is ignored when names are compared, such as a no-break space. A name is still shown and sorted as it's written.
 - A course needs two or more waypoints with rising times. An unknown field is an error.

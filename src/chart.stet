@@ -5,12 +5,13 @@ import ./blame { Finding }
 import ./record { Record }
 import ./report
 import ./study { Study }
-import ./svg { boat_color, number, sheet_width }
+import ./svg { boat_color, number, row_height, sheet_width }
+import ./wrap
 
 const left = 400.0
 const right = sheet_width - 40.0
 const heading_height = 44.0
-const strip_height = 96.0
+const caption_width = 360  // A strip's words start at 24, and have to end before its lines begin.
 const axis_height = 40.0
 const swing = 42.0  // How far the largest level is drawn from a strip's middle.
 const muted = "#93b4bb"
@@ -65,34 +66,47 @@ fn color_of(boat: Str, study: Study) -> Text {
   boat_color(study.wakes.find_where(wake => wake.name == boat) else panic("an impact is a wake's"))
 }
 
-// The mooring's name and its verdict are written one above the other. The verdict has the color of
-// the boat that it names.
-spec fn has_caption(parts: [Html], finding: Finding, study: Study, middle: F64) -> Bool {
-  color = if finding.worst() is some(worst) { color_of(worst.boat, study) } else { muted }
-  parts.has(svg.text(finding.mooring.name, 24.0, middle - 16.0))
-    and parts.has(svg.text(report.verdict(finding), 24.0, middle + 6.0, :start, color))
+fn name_rows(finding: Finding) -> List<Text> { wrap.rows(finding.mooring.name, caption_width) }
+
+fn verdict_rows(finding: Finding) -> List<Text> {
+  wrap.rows(report.verdict(finding), caption_width)
 }
 
-fn strip(finding: Finding, study: Study, scales: Scales?, middle: F64) -> List<Html> {
-  claim has_caption(result, finding, study, middle)
+// A strip has room for its name, its verdict and one more row for the wave height.
+fn strip_height(finding: Finding) -> F64 {
+  30.0 + row_height * F64(name_rows(finding).size + verdict_rows(finding).size + 1)
+}
 
-  var parts: List<Html> = [
-    svg.text(finding.mooring.name, 24.0, middle - 16.0),
-    "<path d=\"M{left} {number(middle)}H{right}\" stroke=\"#35596a\"/>\n",
-  ]
+spec fn has_rows(parts: [Html], rows: [Text], y: F64, color: Str) -> Bool {
+  every index, row in rows {
+    parts.has(svg.text(row, 24.0, y + 22.0 * F64(index), :start, color))
+  }
+}
 
+// The mooring's name and its verdict are written one above the other. The verdict has the color of
+// the boat that it names.
+spec fn has_caption(parts: [Html], finding: Finding, study: Study, top: F64) -> Bool {
+  color = if finding.worst() is some(worst) { color_of(worst.boat, study) } else { muted }
+  name = wrap.rows(finding.mooring.name, caption_width)
+  verdict = wrap.rows(report.verdict(finding), caption_width)
+  has_rows(parts, name, top + 32.0, svg.plain)
+    and has_rows(parts, verdict, top + 32.0 + 22.0 * F64(name.size), color)
+}
+
+fn strip(finding: Finding, study: Study, scales: Scales?, top: F64) -> List<Html> {
+  claim has_caption(result, finding, study, top)
+
+  (name, verdict) = (name_rows(finding), verdict_rows(finding))
   color = finding.worst().map(worst => color_of(worst.boat, study)) else muted
-  parts.push(svg.text(report.verdict(finding), 24.0, middle + 6.0, :start, color))
+  verdict_y = top + 32.0 + row_height * F64(name.size)
+  var parts = svg.paragraph(name, 24.0, top + 32.0, svg.plain)
+  parts.append(svg.paragraph(verdict, 24.0, verdict_y, color))
+
+  middle = top + strip_height(finding) / 2.0
+  parts.push("<path d=\"M{left} {number(middle)}H{right}\" stroke=\"#35596a\"/>\n")
   if finding.worst() is some(worst) and scales is some(known) {
-    parts.push(
-      svg.text(
-        "{report.meters(worst.height_mm)} from crest to trough",
-        24.0,
-        middle + 28.0,
-        :start,
-        muted,
-      )
-    )
+    words = "{report.meters(worst.height_mm)} from crest to trough"
+    parts.push(svg.text(words, 24.0, verdict_y + row_height * F64(verdict.size), :start, muted))
     for impact in finding.impacts {
       path = outline(impact.record, known, middle)
       parts.push(
@@ -117,15 +131,28 @@ fn time_axis(scales: Scales, top: F64, bottom: F64) -> List<Html> {
   parts
 }
 
+// Returns where each strip begins, and then where the last one ends.
+fn strip_edges(study: Study, top: F64) -> List<F64> {
+  claim result.size == study.findings.size + 1
+  claim every index, finding in study.findings {
+    identical(result[index + 1], result[index] + strip_height(finding))
+  }
+
+  var edges: List<F64> = [top + heading_height]
+  for index, finding in study.findings { edges.push(edges[index] + strip_height(finding)) }
+
+  edges
+}
+
 pub fn height(study: Study) -> F64 {
   if study.findings.is_empty() { return 0.0 }
-  heading_height + strip_height * F64(study.findings.size) + axis_height
+  strip_edges(study, 0.0)[study.findings.size] + axis_height
 }
 
 pub fn render(study: Study, top: F64) -> List<Html> {
   // Each mooring has a strip of its own, in order.
   claim every index, finding in study.findings {
-    has_caption(result, finding, study, top + heading_height + strip_height * (F64(index) + 0.5))
+    has_caption(result, finding, study, strip_edges(study, top)[index])
   }
 
   if study.findings.is_empty() { return [] }
@@ -141,14 +168,12 @@ pub fn render(study: Study, top: F64) -> List<Html> {
   ]
 
   scales = Scales.covering(study.findings)
-  strips_top = top + heading_height
+  edges = strip_edges(study, top)
   if scales is some(known) {
-    parts.append(time_axis(known, strips_top, top + height(study) - axis_height))
+    parts.append(time_axis(known, edges[0], edges[study.findings.size]))
   }
 
-  for index, finding in study.findings {
-    parts.append(strip(finding, study, scales, strips_top + strip_height * (F64(index) + 0.5)))
-  }
+  for index, finding in study.findings { parts.append(strip(finding, study, scales, edges[index])) }
 
   parts
 }

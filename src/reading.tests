@@ -13,7 +13,8 @@ pub fn number_in(text: Str) -> F64 { text.to_float() else panic("expected a numb
 pub fn lettering_in(sheet: Str) -> List<Lettering> {
   sheet.lines().filter_map(line => line.strip_suffix("</text>")).map(element => {
     escaped = element.cut_last('>').1 else panic("a text has a tag")
-    words = escaped.replace("&lt;", "<")
+    words = escaped
+      .replace("&lt;", "<")
       .replace("&gt;", ">")
       .replace("&quot;", "\"")
       .replace("&#39;", "'")
@@ -29,9 +30,15 @@ pub fn lettering_in(sheet: Str) -> List<Lettering> {
 
 // The widths of ASCII's characters from the space on, in hundredths of the font's size. Each is the
 // larger of DejaVu Sans's and Liberation Sans's, which are the same as Arial's.
-const measured_widths = [32, 41, 46, 84, 64, 96, 78, 28, 40, 40, 50, 84, 32, 37, 32, 34, 64, 64, 64, 64, 64, 64, 64, 64, 64, 64, 34, 34, 84, 84, 84, 56, 102, 69, 69, 73, 78, 67, 62, 78, 76, 30, 50, 67, 56, 87, 75, 79, 67, 79, 73, 67, 62, 74, 69, 99, 69, 67, 69, 40, 34, 40, 84, 56, 50, 62, 64, 55, 64, 62, 36, 64, 64, 28, 28, 58, 28, 98, 64, 62, 64, 64, 42, 53, 40, 64, 60, 82, 60, 60, 53, 64, 34, 64, 84]
+const measured_widths = [
+  32, 41, 46, 84, 64, 96, 78, 28, 40, 40, 50, 84, 32, 37, 32, 34, 64, 64, 64, 64, 64, 64, 64, 64,
+  64, 64, 34, 34, 84, 84, 84, 56, 102, 69, 69, 73, 78, 67, 62, 78, 76, 30, 50, 67, 56, 87, 75, 79,
+  67, 79, 73, 67, 62, 74, 69, 99, 69, 67, 69, 40, 34, 40, 84, 56, 50, 62, 64, 55, 64, 62, 36, 64,
+  64, 28, 28, 58, 28, 98, 64, 62, 64, 64, 42, 53, 40, 64, 60, 82, 60, 60, 53, 64, 34, 64, 84,
+]
 
-// Returns where a row that's anchored at its start ends. Outside ASCII, it assumes an emoji's width.
+// Returns where a row that's anchored at its start ends. Outside ASCII, it assumes an emoji's
+// width.
 pub fn Lettering.right(self) -> F64 {
   hundredths = @words.char_list().sum(c => measured_widths.get(Int(c) - 32) else 125)
   @x + 17.0 * F64(hundredths) / 100.0

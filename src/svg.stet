@@ -20,8 +20,20 @@ pub fn round_step(limit: F64) -> F64 {
 
 pub type Anchor = start | middle | end
 
-pub fn text(words: Str, x: F64, y: F64, anchor: Anchor = :start, color: Str = "#eef6f2") -> Html {
+pub const plain = "#eef6f2"
+
+pub fn text(words: Str, x: F64, y: F64, anchor: Anchor = :start, color: Str = plain) -> Html {
   "<text x=\"{number(x)}\" y=\"{number(y)}\" text-anchor=\"{anchor.name}\" fill=\"{color}\">{words}</text>\n"
+}
+
+pub const row_height = 22.0
+
+// Writes rows of words one below another. y is the first one's baseline.
+pub fn paragraph(rows: [Text], x: F64, y: F64, color: Str) -> List<Html> {
+  List.filled_by(
+    rows.size,
+    index => text(rows[index], x, y + row_height * F64(index), :start, color),
+  )
 }
 
 expect [1.0, 0.31, 99.0, 150.0].map(round_step) == [1.0, 0.2, 50.0, 100.0]
