@@ -1,6 +1,6 @@
 // These tests run the real main on a simulated machine.
 import server/scenarios { CommandResult, read_file, read_file_bytes, run_command, write_file }
-import ./reading { lettering_in }
+import ./reading { key_in, lettering_in, lines_in, words_of }
 
 const river = """
   \{"sun": \{"azimuth": 300}, "view": \{"x": 60, "y": 35, "width": 170},
@@ -266,8 +266,8 @@ const eight_names: List<Text> = [
 ]
 
 // Eight boats run abreast past three moorings.
-fn crowded_river() -> Text {
-  boats = List.filled_by(8, n => boat_json(eight_names[n], [(0, 0, 20 * n), (40, 180, 20 * n)], 15))
+fn crowded_river(order: [Int] = [0, 1, 2, 3, 4, 5, 6, 7]) -> Text {
+  boats = order.map(n => boat_json(eight_names[n], [(0, 0, 20 * n), (40, 180, 20 * n)], 15))
   others = `{"name": "Dock", "x": 60, "y": -10}, {"name": "Top", "x": 60, "y": 150}`
   scene_with(boats.map(text => text[..]), (town_quay, 60, 42))
     .replace(`"y": 42}`, "\"y\": 42}, {others}")
@@ -307,5 +307,16 @@ test "long names are wrapped clear of the chart's lines, and the report keeps th
       .map(row => row.words.trim())
       .join(" ")
       .starts_with("{town_quay} rocked most by {queen} 0.361 m from crest to trough Dock rocked")
+  })
+}
+
+test "eight boats have eight kinds of line, and a key to them, in whatever order they're given"
+    with scenarios {
+  with_tool(() => {
+    saved = draw(crowded_river(), "", "out.svg").1
+    drawn = saved.utf8_lossy()
+    expect Set.of(lines_in(drawn).map(line => line.color)).size == 8
+    expect key_in(drawn).map(((_, rows)) => words_of(rows)) == eight_names.sorted()
+    expect draw(crowded_river([7, 2, 5, 0, 3, 6, 1, 4]), "", "out.svg").1 == saved
   })
 }

@@ -43,3 +43,34 @@ pub fn Lettering.right(self) -> F64 {
   hundredths = @words.char_list().sum(c => measured_widths.get(Int(c) - 32) else 125)
   @x + 17.0 * F64(hundredths) / 100.0
 }
+
+// A boat's line in the chart, or a sample of it. It starts at x and y.
+pub data Line { x: F64, y: F64, color: Text, dashes: Text, is_sample: Bool }
+
+pub fn lines_in(chart: Str) -> List<Line> {
+  chart.lines().filter(line => line.contains(`stroke-width="1.3"`)).map(element => {
+    path = attribute(element, "d")
+    (x, rest) = path.trim_prefix("M").cut(' ')
+    y = (rest else "").cut('L').0.cut('h').0
+    Line {
+      x: number_in(x),
+      y: number_in(y),
+      color: attribute(element, "stroke"),
+      dashes: attribute(element, "stroke-dasharray"),
+      is_sample: not path.contains("L"),
+    }
+  })
+}
+
+// Returns each sample in a key, with the rows of words in its color that are just to its right.
+pub fn key_in(chart: Str) -> List<(Line, List<Lettering>)> {
+  samples = lines_in(chart).filter(line => line.is_sample)
+  words = lettering_in(chart)
+  samples.map(sample => {
+    below = samples.first_where(other => other.y > sample.y)?.y else F64.infinity()
+    beside = words.filter(row => 0.0 < row.x - sample.x < 70.0 and sample.y < row.y < below)
+    (sample, beside.filter(row => row.color == sample.color))
+  })
+}
+
+pub fn words_of(rows: [Lettering]) -> Text { rows.map(row => row.words).join("") }
