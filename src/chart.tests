@@ -1,8 +1,11 @@
 import ./blame { Impact }
 import ./helpers { boat, study_of }
-import ./reading { attribute, lettering_in, number_in }
+import ./reading { Line, attribute, key_in, lettering_in, lines_in, number_in, words_of }
 import ./record { Extremes, Spell }
 import ./scene { Mooring }
+import ./frame { Frame }
+import ./picture
+import ./sheet
 
 fn outline_of(levels: [F32], end: F64) -> Text {
   record = Record { spells: [Spell { start: 0.0, interval: 1.0, levels }] }
@@ -104,4 +107,77 @@ test "every letter of a strip is shown, clear of the lines and of other strips, 
   }
 
   expect next == rows.size and bottom <= height(study) - 30.0
+}
+
+fn channels_of(color: Str) -> List<Int> {
+  List.filled_by(3, n => Int(color[1 + 2 * n..3 + 2 * n].parse_digits(16) else panic("it's hex")))
+}
+
+// No two lines have one color, and two with the same dashes have colors that are far apart.
+fn can_be_told_apart(a: Line, b: Line) -> Bool {
+  (first, second) = (channels_of(a.color), channels_of(b.color))
+  apart = [0, 1, 2].sum(n => (first[n] - second[n]).abs())
+  apart >= if a.dashes == b.dashes { 110 } else { 40 }
+}
+
+type Picks = List<u8> where it.size <= 6
+
+test "up to twelve boats with lines have their own, as the key and the picture's labels show them" (
+  fleet: u8,
+  picks: [Picks; 2],
+) {
+  names = List.filled_by(1 + Int(fleet) % 30, n => "Boat {n.zero_pad(2)}")
+  felt = picks.map(some_picks => Set.of(some_picks.map(n => names[Int(n) % names.size])).keys())
+  expect_own_lines(names, felt)
+}
+
+test "each of twelve boats has its own line, however many others have none" {
+  names = List.filled_by(each(12, 13, 30), n => "Boat {n.zero_pad(2)}")
+  expect_own_lines(names, [copy names[..5], copy names[names.size - 7..]])
+}
+
+// `felt` has the boats whose waves reach each mooring.
+fn expect_own_lines(names: [Text], felt: [List<Text>]) {
+  study = study_with(names, felt.map(boats => ("Dock", boats)))
+  key = key_in(markup_of(study))
+  owners = felt.flat_map(boats => boats)
+  expect key.map(((_, rows)) => words_of(rows)) == Set.of(owners).keys().sorted()
+  for later in 0..key.size {
+    for earlier in 0..later { expect can_be_told_apart(key[earlier].0, key[later].0) }
+  }
+
+  lines = lines_in(markup_of(study)).filter(line => not line.is_sample)
+  labels = lettering_in(sheet.render(study, picture.paint(study, Frame.of(study, 3, 2))))
+  expect lines.size == owners.size
+  for index, owner in owners {
+    (sample, _) = key.first_where(((_, rows)) => words_of(rows) == owner) else panic("it's listed")
+    expect (lines[index].color, lines[index].dashes) == (sample.color, sample.dashes)
+    expect labels.first_where(label => label.words == owner and label.y < 1000.0)?.color
+      == sample.color
+  }
+}
+
+test "the key shows every letter of any names, clear of each other and of the strips" (
+  boats: [Runs; 5],
+  copies: u8,
+) {
+  names = List.filled_by(5 * (1 + Int(copies) % 3), n => name_of(10 + n, boats[n % 5]))
+  drawn = markup_of(study_with(names, [("Dock", names)]))
+  key = key_in(drawn)
+  expect key.map(((_, rows)) => words_of(rows)) == names
+
+  // The grid's lines run from the top of the first strip.
+  grid = drawn.lines().first_where(line => line.contains("#1d4252")) else panic("there's a grid")
+  strips_top = number_in((attribute(grid, "d").cut(' ').1 else "").cut('V').0)
+  for (sample, rows) in key {
+    for row in rows {
+      expect 50.0 < row.y <= strips_top - 5.0 and row.right() <= right
+      for (other, other_rows) in key {
+        if other == sample { continue }
+        for near in other_rows.filter(each_row => (each_row.y - row.y).abs() < 20.0) {
+          expect row.right() < other.x or near.right() < sample.x
+        }
+      }
+    }
+  }
 }
