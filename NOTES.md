@@ -1,12 +1,13 @@
 # Notes
 
 ## Open questions
-- **Should the sheet make room for long names and many boats?** Now the seventh boat has the first one's color. The alternative is to add a key.
+- **Should names on the picture itself be kept apart?** Each is written beside its boat or mooring, so two long ones that are close can overlap, as Town Quay's and the Mississippi Queen's do in the eight-boat scene. The alternative is to move one aside, with a pointer.
+- **Should a long run of drifts still count as waiting?** It does now, since each leg is judged by itself. A 30 m boat that creeps at 0.15 m/s, with a waypoint every 2 m, slides any distance in any direction without turning or making a wave. The alternative is to sail it once the drifts add up to a tenth of its length.
 
 ## Rules that must always hold
 1. A boat makes no waves from parts of its course that it hasn't reached yet. The waypoint that it's steering for may shape that leg's curve, and no later one may.
 2. Each mooring is blamed on the boat with the largest wave height there, or on none if no boat's waves there reach 5 mm.
-3. Reordering the boats in the input changes no pixel, and no word of the report.
+3. Reordering the boats in the input changes no pixel, no word of the report, and nothing on the sheet or in its key.
 4. Long waves travel faster than short ones, so a wake has the angle and the spacing of a real one.
 5. A boat is at each of its waypoints at the time that I gave. Between two, its bow stays within one boat length of the straight line that joins them, or within a tenth of the shorter of that line and the one before it, if that's more. After a wait, it stays within one boat length.
 6. A boat reverses only where my course turns by more than 120 degrees, measured between the straight lines into and out of a waypoint, or before and after a wait. Everywhere else its track has no corner.
@@ -24,11 +25,11 @@
 - A boat that swings wide goes a little faster on that leg, so as to be on time.
 - In a turn of less than about half a boat's length in radius, the stern skids outward so that the bow still leads.
 - A boat that waits sheds nothing, and a move of under 1e-100 m counts as a wait. If its course begins with a wait, it points east until it moves.
-- Each leg is judged by itself, so a boat whose legs are all drifts can slide any distance, in any direction, without turning.
 - A leg that's written just on a limit counts as on it, however its numbers are rounded as they're read.
 - A wave height is for one boat alone, from its highest crest to its lowest trough in the whole record. Boats under 5 mm aren't listed or charted.
 - Waves fade out completely in 100 × sqrt(length / g) seconds, which is about three minutes for a 30 m boat.
 - A strip's words are wrapped at spaces, and the strip grows to hold them. A word that's too long for a row is split, with no hyphen. The viewer chooses the font, so rows leave room for a wide one.
+- The key is in order of name. A boat's color comes from its place in that order among the boats that have set out, so it can differ from one moment to another. If over twelve have set out, those with a line in the chart take theirs first.
 - Slopes are exaggerated so that faint waves show, and a sun above 50 degrees shades as if it were at 50. Waves that are too fine for the pixels are left out of the picture, but not out of the records.
 - Any kind of space at a name's end is ignored when names are compared, such as a no-break space. A name is still shown and sorted as it's written.
 - A course needs two or more waypoints with rising times. An unknown field is an error.

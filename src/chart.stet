@@ -2,14 +2,16 @@
 // their scales, so that moorings can be compared at a glance.
 import markup
 import ./blame { Finding }
+import ./key { Block, Key }
 import ./record { Record }
 import ./report
 import ./study { Study }
-import ./svg { boat_color, number, row_height, sheet_width }
+import ./svg { number, row_height, sheet_width }
 import ./wrap
 
 const left = 400.0
 const right = sheet_width - 40.0
+const key_width = 1060  // From left to right.
 const heading_height = 44.0
 const caption_width = 360  // A strip's words start at 24, and have to end before its lines begin.
 const axis_height = 40.0
@@ -60,12 +62,6 @@ fn outline(record: Record, scales: Scales, middle: F64) -> Text {
   path
 }
 
-fn color_of(boat: Str, study: Study) -> Text {
-  claim any position, wake in study.wakes { wake.name == boat and result == boat_color(position) }
-
-  boat_color(study.wakes.find_where(wake => wake.name == boat) else panic("an impact is a wake's"))
-}
-
 fn name_rows(finding: Finding) -> List<Text> { wrap.rows(finding.mooring.name, caption_width) }
 
 fn verdict_rows(finding: Finding) -> List<Text> {
@@ -85,19 +81,19 @@ spec fn has_rows(parts: [Html], rows: [Text], y: F64, color: Str) -> Bool {
 
 // The mooring's name and its verdict are written one above the other. The verdict has the color of
 // the boat that it names.
-spec fn has_caption(parts: [Html], finding: Finding, study: Study, top: F64) -> Bool {
-  color = if finding.worst() is some(worst) { color_of(worst.boat, study) } else { muted }
+spec fn has_caption(parts: [Html], finding: Finding, key: Key, top: F64) -> Bool {
+  color = if finding.worst() is some(worst) { key.pen_of(worst.boat).color } else { muted }
   name = wrap.rows(finding.mooring.name, caption_width)
   verdict = wrap.rows(report.verdict(finding), caption_width)
   has_rows(parts, name, top + 32.0, svg.plain)
     and has_rows(parts, verdict, top + 32.0 + 22.0 * F64(name.size), color)
 }
 
-fn strip(finding: Finding, study: Study, scales: Scales?, top: F64) -> List<Html> {
-  claim has_caption(result, finding, study, top)
+fn strip(finding: Finding, key: Key, scales: Scales?, top: F64) -> List<Html> {
+  claim has_caption(result, finding, key, top)
 
   (name, verdict) = (name_rows(finding), verdict_rows(finding))
-  color = finding.worst().map(worst => color_of(worst.boat, study)) else muted
+  color = finding.worst().map(worst => key.pen_of(worst.boat).color) else muted
   verdict_y = top + 32.0 + row_height * F64(name.size)
   var parts = svg.paragraph(name, 24.0, top + 32.0, svg.plain)
   parts.append(svg.paragraph(verdict, 24.0, verdict_y, color))
@@ -108,10 +104,7 @@ fn strip(finding: Finding, study: Study, scales: Scales?, top: F64) -> List<Html
     words = "{report.meters(worst.height_mm)} from crest to trough"
     parts.push(svg.text(words, 24.0, verdict_y + row_height * F64(verdict.size), :start, muted))
     for impact in finding.impacts {
-      path = outline(impact.record, known, middle)
-      parts.push(
-        "<path d=\"{path}\" fill=\"none\" stroke=\"{color_of(impact.boat, study)}\" stroke-width=\"1.3\" stroke-linejoin=\"round\"/>\n"
-      )
+      parts.push(key.pen_of(impact.boat).draw(outline(impact.record, known, middle)))
     }
   }
 
@@ -131,6 +124,11 @@ fn time_axis(scales: Scales, top: F64, bottom: F64) -> List<Html> {
   parts
 }
 
+// The key goes between the heading and the strips.
+fn placed_key(study: Study, top: F64) -> Block {
+  Key.of(study).render(left, top + heading_height, key_width)
+}
+
 // Returns where each strip begins, and then where the last one ends.
 fn strip_edges(study: Study, top: F64) -> List<F64> {
   claim result.size == study.findings.size + 1
@@ -138,7 +136,7 @@ fn strip_edges(study: Study, top: F64) -> List<F64> {
     identical(result[index + 1], result[index] + strip_height(finding))
   }
 
-  var edges: List<F64> = [top + heading_height]
+  var edges: List<F64> = [top + heading_height + placed_key(study, top).height]
   for index, finding in study.findings { edges.push(edges[index] + strip_height(finding)) }
 
   edges
@@ -152,7 +150,7 @@ pub fn height(study: Study) -> F64 {
 pub fn render(study: Study, top: F64) -> List<Html> {
   // Each mooring has a strip of its own, in order.
   claim every index, finding in study.findings {
-    has_caption(result, finding, study, strip_edges(study, top)[index])
+    has_caption(result, finding, Key.of(study), strip_edges(study, top)[index])
   }
 
   if study.findings.is_empty() { return [] }
@@ -167,13 +165,16 @@ pub fn render(study: Study, top: F64) -> List<Html> {
     ),
   ]
 
+  parts.append(placed_key(study, top).parts)
+
+  key = Key.of(study)
   scales = Scales.covering(study.findings)
   edges = strip_edges(study, top)
   if scales is some(known) {
     parts.append(time_axis(known, edges[0], edges[study.findings.size]))
   }
 
-  for index, finding in study.findings { parts.append(strip(finding, study, scales, edges[index])) }
+  for index, finding in study.findings { parts.append(strip(finding, key, scales, edges[index])) }
 
   parts
 }

@@ -38,7 +38,9 @@ test "each mooring gets a strip with its verdict, in the color of the boat" {
   drawn = markup_of(study)
   expect drawn.contains(`fill="#7fe0ff">rocked most by Belle<`)
     and drawn.contains(">rocked by no boat<")
-  expect drawn.count(`stroke="#7fe0ff"`) == 1 and not drawn.contains("#ffd166")
+
+  // Belle has a line and a sample in the key, and Ark has neither.
+  expect drawn.count(`stroke="#7fe0ff"`) == 2 and not drawn.contains("#ffd166")
 }
 
 // A run of one printable ASCII character, or of a wide one from outside it.

@@ -4,11 +4,12 @@ import markup
 import ./chart
 import ./course { Point }
 import ./frame { Frame }
+import ./key { Key }
 import ./picture { Picture }
 import ./png
 import ./report
 import ./study { Study }
-import ./svg { boat_color, number, sheet_width }
+import ./svg { number, sheet_width }
 
 fn zoom(frame: Frame) -> F64 { sheet_width / F64(frame.width) }
 fn picture_height(frame: Frame) -> F64 { F64(frame.height) * zoom(frame) }
@@ -33,9 +34,10 @@ fn labels(study: Study, frame: Frame) -> List<Html> {
   var all = study.snapshot.moorings.filter_map(
     mooring => label(mooring.name, mooring.place(), :east, "#ffffff", frame)
   )
-  for position, wake in study.wakes {
+  key = Key.of(study)
+  for wake in study.wakes {
     ahead: Side = if wake.hull.heading.x < 0.0 { :west } else { :east }
-    if label(wake.name, wake.hull.bow, ahead, boat_color(position), frame) is some(name) {
+    if label(wake.name, wake.hull.bow, ahead, key.pen_of(wake.name).color, frame) is some(name) {
       all.push(name)
     }
   }

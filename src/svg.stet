@@ -4,11 +4,6 @@ import markup
 // The sheet is laid out at this width, and scaled to the picture's.
 pub const sheet_width = 1500.0
 
-const palette: List<Text> = ["#ffd166", "#7fe0ff", "#ff9aa8", "#b4f08c", "#d3b3ff", "#ffb27a"]
-
-// The colors repeat if there are many boats.
-pub fn boat_color(position: Size) -> Text { palette[position % palette.size] }
-
 pub fn number(x: F64) -> Text { x.to_fixed(1) }
 
 // Returns the largest of 1, 2, 5, 10, 20 and so on that isn't above a positive limit.
