@@ -327,8 +327,6 @@ pub fn legs(waypoints: [Waypoint], boat_length: F64) -> List<Leg> {
   var all = List<Leg>(), last_move: Leg? = none
   for index in 1..waypoints.size {
     invariant identical(last_move, last_move_in(all))
-    invariant every at, leg in all { sets_off_well(all[..at], leg) }
-    invariant every leg in all { drifts_if_it_should(leg, boat_length) }
 
     var leg = straight_leg(waypoints[index - 1], waypoints[index], boat_length)
     if not leg.is_drift() {

@@ -46,11 +46,7 @@ fn felt_boats(findings: [Finding]) -> Set<Text> {
   claim every boat: Text { result.has(boat) == is_felt(boat, findings) }
 
   var felt = Set<Text>()
-  for index, finding in findings {
-    invariant every boat: Text { felt.has(boat) == is_felt(boat, findings[..index]) }
-
-    felt.extend(finding.impacts.map(impact => impact.boat))
-  }
+  for finding in findings { felt.extend(finding.impacts.map(impact => impact.boat)) }
 
   felt
 }

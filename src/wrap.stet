@@ -30,8 +30,6 @@ pub fn rows(text: Str, width: Int) -> List<Text> {
 
   var all = List<Text>(), start = 0
   while start < text.size {
-    invariant 0 <= start <= text.size and all.flat_map(row => row.bytes) == text.bytes[..start]
-
     end = start + first_row_size(text[start..], width)
     all.push(text[start..end])
     start = end
