@@ -57,6 +57,9 @@ pub fn Key.of(study: Study) -> Key {
     result.charted.has(wake.name) == is_felt(wake.name, study.findings)
   }
 
+  // While there are pens enough, a boat takes its pen by its position among the wakes.
+  claim if study.wakes.size <= 12 { result.boats == study.wakes.map(wake => wake.name) }
+
   felt = felt_boats(study.findings)
   names = study.wakes.map(wake => wake.name)
   charted = names.filter(name => felt.has(name))
