@@ -1,34 +1,41 @@
 # Notes
 
 ## Open questions
-- **Should names on the picture itself be kept apart?** Each is written beside its boat or mooring, so two long ones that are close can overlap, as Town Quay's and the Mississippi Queen's do in the eight-boat scene. The alternative is to move one aside, with a pointer.
-- **Should a long run of drifts still count as waiting?** It does now, since each leg is judged by itself. A 30 m boat that creeps at 0.15 m/s, with a waypoint every 2 m, slides any distance in any direction without turning or making a wave. The alternative is to sail it once the drifts add up to a tenth of its length.
+- **Should a boat that lies alongside swing around as it leaves?** A `heading` may change no wave, so the hull turns to its first move at once, about its bow. Only where it lay and where it then points are checked for grounding. So a boat that leaves a quay at an angle can put its stern on the quay, and is refused. The alternative is to swing it gradually, which would change its waves.
+- **How near must two sides be to lie along each other?** I took 0.1 mm. A quay that's drawn along a slanting bank with its corners rounded to centimeters may be just behind the bank, which then hides it. The alternative is a wider allowance, such as 5 cm.
 
 ## Rules that must always hold
 1. A boat makes no waves from parts of its course that it hasn't reached yet. The waypoint that it's steering for may shape that leg's curve, and no later one may.
 2. Each mooring is blamed on the boat with the largest wave height there, or on none if no boat's waves there reach 5 mm.
-3. Reordering the boats in the input changes no pixel, no word of the report, and nothing on the sheet or in its key.
+3. Reordering the boats or the pieces of land in the input changes no pixel, no word of the report, and nothing on the sheet or in its key.
 4. Long waves travel faster than short ones, so a wake has the angle and the spacing of a real one.
 5. A boat is at each of its waypoints at the time that I gave. Between two, its bow stays within one boat length of the straight line that joins them, or within a tenth of the shorter of that line and the one before it, if that's more. After a wait, it stays within one boat length.
 6. A boat reverses only where my course turns by more than 120 degrees, measured between the straight lines into and out of a waypoint, or before and after a wait. Everywhere else its track has no corner.
 7. A mistake in my scene is pointed out, and never drawn as something else. A scene with a leg of over 50 m/s or a repeated name is refused, whatever the moment shown, and nothing is saved. My scene file is never overwritten.
-8. A drift turns no hull and makes no wave, and in every other rule it counts as a wait. It's a leg that's both shorter than a tenth of the boat's length and slower than 0.2 m/s, along its straight line. The boat slides steadily along that line.
+8. A drift turns no hull and makes no wave, and in every other rule it counts as a wait. It's a leg that's both shorter than a tenth of the boat's length and slower than 0.2 m/s, along its straight line. The boat slides steadily along that line. Each leg is judged alone, however many drifts come in a row.
+9. No wave passes through land. Water that land shuts off from a boat gets nothing from it, in the picture or the report. A train reaches a place directly only if the straight line from where it was shed touches no land.
+10. A train bounces once off a side, and arrives as it would from the mirror image of where it was shed, times the piece's `reflect`. The bounce is on the side itself, and the way there and onward is otherwise clear. Where sides meet or lie along each other, it bounces once, by the larger `reflect`.
+11. No boat is ever drawn or reported on after it has run aground, which is when the line from its bow to its stern first touches land, waits and drifts included. What it would hit after the moment shown is no mistake.
 
 ## Other rules
 - A mooring's record stops at the moment shown, so waves still on their way aren't counted.
 - Heights are sampled. Beside a track they're good to about 5 percent, and right under a slow boat to about 15, so README.md has to warn of close calls.
 - Heights are compared in whole millimeters, as they're printed. In a tie, the name that sorts first is blamed, and the report names the others as tied.
-- The water is deep, still and open. Nothing reflects a wave.
+- The water is deep and still, right up to the shore. Only land shelters or reflects, and hulls don't.
+- Foam is sheltered as waves are, and doesn't bounce. Hulls, their shadows and buoys are drawn whole, over any land.
+- Lines within a micrometer of each other touch. A corner that's written twice in a row counts once.
+- A mistake in the land, or a mooring that's too near it, is refused whatever the moment shown. If several boats have run aground, the first to touch is named.
 - A boat appears at its first waypoint's time, already under way, and stays at its last waypoint afterward. Starting, stopping and sudden changes of speed send out rings.
 - A boat that reverses goes astern until its hull swings around. It keeps its heading for as long as its track is within 1 degree of dead astern. That's measured from the hull as it lies, so small bends add up, and a hull that's swinging around pauses if its track curves through dead astern.
 - Where a course lies on the map, which way it faces and when it starts make no difference to its wake.
 - A boat that swings wide goes a little faster on that leg, so as to be on time.
 - In a turn of less than about half a boat's length in radius, the stern skids outward so that the bow still leads.
-- A boat that waits sheds nothing, and a move of under 1e-100 m counts as a wait. If its course begins with a wait, it points east until it moves.
+- A boat that waits sheds nothing, and a move of under 1e-100 m counts as a wait. If its course begins with a wait, it points along its `heading`, or else east, until it moves. A `heading` is 0 to 360 degrees, and does nothing if the course begins with a move.
 - A leg that's written just on a limit counts as on it, however its numbers are rounded as they're read.
-- A wave height is for one boat alone, from its highest crest to its lowest trough in the whole record. Boats under 5 mm aren't listed or charted.
+- A wave height is for one boat alone, with its echoes, from its highest crest to its lowest trough in the whole record. Boats under 5 mm aren't listed or charted.
 - Waves fade out completely in 100 × sqrt(length / g) seconds, which is about three minutes for a 30 m boat.
 - A strip's words are wrapped at spaces, and the strip grows to hold them. A word that's too long for a row is split, with no hyphen. The viewer chooses the font, so rows leave room for a wide one.
+- Names on the picture itself may overlap.
 - The key is in order of name. A boat's color comes from its place in that order among the boats that have set out, so it can differ from one moment to another. If over twelve have set out, those with a line in the chart take theirs first.
 - Slopes are exaggerated so that faint waves show, and a sun above 50 degrees shades as if it were at 50. Waves that are too fine for the pixels are left out of the picture, but not out of the records.
 - Any kind of space at a name's end is ignored when names are compared, such as a no-break space. A name is still shown and sorted as it's written.
