@@ -16,7 +16,9 @@ pub type Course = List<Waypoint>
 
 pub type Fleet = List<Boat> where names_differ(it)
 
-pub data Boat is Json { name: Name, length: BoatLength, course: Course }
+// `heading` is the compass bearing that it points along, if its course begins with a wait.
+pub data Boat is Json { name: Name, length: BoatLength, course: Course, heading: Azimuth? = none }
+
 pub data Mooring is Json { name: Name, x: Coordinate, y: Coordinate }
 
 // The azimuth is the compass bearing toward the sun, and the elevation is above the horizon.

@@ -40,6 +40,8 @@ test "each mistake is pointed out" {
   expect problem_after(`"length": 8`, `"length": 0`)
     == "boats[1].length: must be 0.1 to 1000 meters"
   expect problem_after("300", "361") == "sun.azimuth: must be 0 to 360 degrees"
+  expect problem_after(`"length": 8`, `"length": 8, "heading": -1`)
+    == "boats[1].heading: must be 0 to 360 degrees"
   expect problem_after("-20.5", "1e9") == "moorings[0].y: must be within 100,000 km of 0"
   expect problem_after("Dock", each(" ", `a\nb`, `a\u001b`, `a\uffff`))
     == "moorings[0].name: must be a line of text that isn't blank"

@@ -24,11 +24,12 @@ fn boat_so_far(boat: Boat, now: F64) -> Boat? {
 // A sum of floats depends on its order, and so does which of two hulls is drawn on top.
 fn in_name_order(boats: [Boat]) -> List<Boat> { boats.sorted_by(boat => boat.name[..]) }
 
-// `kept` has the boat's name and length, and the start of its course. That has every leg that the
-// boat has begun.
+// `kept` has the boat's name, length and heading, and the start of its course. That has every leg
+// that the boat has begun.
 pub spec fn is_boat_so_far(kept: Boat, boat: Boat, now: F64) -> Bool {
   kept.name == boat.name
     and identical(kept.length, boat.length)
+    and identical(kept.heading, boat.heading)
     and kept.course.size <= boat.course.size
     and every index in 0..kept.course.size { identical(kept.course[index], boat.course[index]) }
     and every index in 1..boat.course.size {
@@ -82,6 +83,7 @@ spec fn same_until(a: Boat, b: Boat, now: F64) -> Bool {
     or identical(a, b)
     or (a.name == b.name
       and identical(a.length, b.length)
+      and identical(a.heading, b.heading)
       and any last in 1..min(a.course.size, b.course.size) {
         a.course[last].time >= now
           and every index in 0..=last { identical(a.course[index], b.course[index]) }

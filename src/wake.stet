@@ -141,6 +141,12 @@ spec fn are_shed_along(legs: [Leg], length: F64, trains: [Train]) -> Bool {
   }
 }
 
+// Returns which way a boat points if its course begins with a wait, until it moves.
+fn resting_heading(boat: Boat) -> Point {
+  bearing = boat.heading else return vec2(1.0, 0.0)
+  vec2(bearing.to_radians().sin(), bearing.to_radians().cos())
+}
+
 pub fn shed(boat: Boat, now: F64) -> Wake {
   claim if succeeds {
     result.name == boat.name
@@ -184,9 +190,9 @@ pub fn shed(boat: Boat, now: F64) -> Wake {
   legs = course.legs(boat.course, boat.length)
   proof legs_are_ordered(boat.course, legs)
 
-  // A boat that hasn't moved yet points along its first move, if that has begun, or else east.
+  // A boat that hasn't moved yet points along its first move, if that has begun.
   first_move = legs.first_where(leg => leg.from.time <= now and not leg.is_drift())
-  heading = first_move?.leaving else vec2(1.0, 0.0)
+  heading = first_move?.leaving else resting_heading(boat)
   hull = Hull { length: boat.length, bow: boat.course[0].place(), heading }
   var wake = Wake { name: boat.name, hull, band: Band.of_hull(boat.length), trains: [] }
   for index, leg in legs {

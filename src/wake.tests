@@ -1,5 +1,6 @@
 import ./course { Waypoint }
 import ./helpers { boat, plain_level, study_of }
+import ./scene { Azimuth }
 
 // A 30 m boat that has run east at 5 m/s, and whose bow is at the origin at time 0.
 fn steady_wake() -> Wake { shed(boat("a", 30.0, [(-180, -900, 0), (0, 0, 0)]), 0.0) }
@@ -567,4 +568,33 @@ test "README.md's way around brings a boat back bow first" {
   // A leg may end up to 30 degrees past its line.
   homeward = vec2(-320.0, -60.0).normalize_or_zero()
   expect shed(ferry, 180.0).hull.heading.dot(homeward) >= 30.0.to_radians().cos()
+}
+
+test "a boat that begins with a wait or a drift points along its heading until it moves" {
+  (heading, expected) = each<(Azimuth?, Point)>(
+    (0.0, vec2(0.0, 1.0)),
+    (90.0, vec2(1.0, 0.0)),
+    (210.0, vec2(-0.5, -(0.75.sqrt()))),
+    (none, vec2(1.0, 0.0)),
+  )
+  barge = Boat { ..boat("a", 30.0, [(0, 0, 0), (20, each(0, 1), 0), (40, -80, 0)]), heading }
+  for now in [0.0, 10.0, 20.0] {
+    expect (study_of([barge], now).wakes[0].hull.heading - expected).length() < 1e-9
+  }
+
+  expect study_of([barge], 20.1).wakes[0].hull.heading == vec2(-1.0, 0.0)
+}
+
+test "a heading changes no wave, and no hull that has moved" (
+  moves: Moves,
+  bearing: u8,
+  waypoint: u8,
+  eighths: u8,
+) {
+  given = boat_making(moves)
+  now = moment_in(given, waypoint, eighths)
+  plain = shed(given, now)
+  headed = shed(Boat { ..given, heading: F64(bearing) }, now)
+  expect headed.trains == plain.trains
+  if moves[0].run is not :wait or not plain.trains.is_empty() { expect headed == plain }
 }
