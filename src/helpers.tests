@@ -1,4 +1,5 @@
 import ./course { Point, Waypoint }
+import ./land { Corner, Piece }
 import ./scene { Boat, Scene, Sun }
 import ./snapshot { Snapshot }
 import ./study { Study }
@@ -8,6 +9,28 @@ import ./wake { Wake }
 pub fn boat(name: Str, length: F64, waypoints: [(Int, Int, Int)]) -> Boat {
   course = waypoints.map(((time, x, y)) => Waypoint { time: F64(time), x: F64(x), y: F64(y) })
   Boat { name, length, course }
+}
+
+pub fn piece(name: Str, corners: [(Int, Int)], reflect: F64 = 0.0) -> Piece {
+  Piece { name, reflect, outline: corners.map(((x, y)) => Corner { x: F64(x), y: F64(y) }) }
+}
+
+// An upright rectangle between two opposite corners.
+pub fn block(name: Str, from: (Int, Int), to: (Int, Int), reflect: F64 = 0.0) -> Piece {
+  piece(name, [from, (to.0, from.1), to, (from.0, to.1)], reflect)
+}
+
+// A way to lay a scene on the map, which rounds its numbers and should change nothing else.
+pub data Siting { radians: u8, is_on_grid: Bool }
+
+pub fn Siting.place(self, x: F64, y: F64) -> Point {
+  origin = if @is_on_grid { Point { x: 500_000.1, y: 5_000_000.1 } } else { Point.zero() }
+  origin + Point { x, y }.rotate(Point { x: F64(@radians).cos(), y: F64(@radians).sin() })
+}
+
+pub fn Siting.piece(self, given: Piece) -> Piece {
+  places = given.outline.map(corner => @place(corner.x, corner.y))
+  Piece { ..given, outline: places.map(place => Corner { x: place.x, y: place.y }) }
 }
 
 pub fn study_of(boats: [Boat], now: F64) -> Study {

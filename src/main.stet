@@ -18,7 +18,7 @@ claim never uses io.save_or_print except [run]
 
 // Draws the wakes of boats from above, and reports which boat rocks each mooring most.
 data Options {
-  scene: cli.File,        // a JSON file with the sun, the boats and the moorings
+  scene: cli.File,        // a JSON file with the sun, the boats, the moorings and the land
   at: Seconds?,           // the moment to show (default: when the last boat finishes)
   out: cli.File?,         // save the picture here, as a .svg sheet or a bare .ppm
   width: Pixels = 1500,   // the picture's width
@@ -119,7 +119,7 @@ fn run(options: Options) {
       and after sheet.render(_, _) returned _ { is_found_apart(out, options.scene) }
   }
 
-  // Nothing is saved or reported for a scene with an impossible speed or a repeated name.
+  // Nothing is saved or reported for a scene with a mistake in its speeds, names or land.
   claim before io.save_or_print(_, _) {
     any read_scene(_) returned given { scene.is_sound(given) }
   }

@@ -1,5 +1,7 @@
 // These tests run the real main on a simulated machine.
 import server/scenarios { CommandResult, read_file, read_file_bytes, run_command, write_file }
+import ./helpers { block, piece }
+import ./land { Piece }
 import ./reading { key_in, lettering_in, lines_in, words_of }
 
 const river = """
@@ -318,5 +320,30 @@ test "eight boats have eight kinds of line, and a key to them, in whatever order
     expect Set.of(lines_in(drawn).map(line => line.color)).size == 8
     expect key_in(drawn).map(((_, rows)) => words_of(rows)) == eight_names.sorted()
     expect draw(crowded_river([7, 2, 5, 0, 3, 6, 1, 4]), "", "out.svg").1 == saved
+  })
+}
+
+fn with_land(source: Str, pieces: List<Piece>) -> Text {
+  source.replace(`"boats":`, "\"land\": {json.encode(pieces)}, \"boats\":")
+}
+
+// Belle runs east along y = 0, past these moorings and this land.
+fn reach(moorings: [(Text, F64, F64)], pieces: List<Piece>, others: [Text] = []) -> Text {
+  boats = [boat_json("Belle", [(0, -200, 0), (80, 200, 0)], 30)][..] + others
+  listed = moorings.map(((name, x, y)) => "\{\"name\": \"{name}\", \"x\": {x}, \"y\": {y}}")
+  lists = "\"moorings\": [{listed.join(", ")}], \"boats\": [{boats.join(", ")}]"
+  with_land("\{\"sun\": \{\"azimuth\": 300}, {lists}}", pieces)
+}
+
+test "a mooring that's 5 cm from a quay is refused, and so is a crossed outline" with scenarios {
+  with_tool(() => {
+    expect_refused(
+      reach([("Steps", 0.0, -39.95)], [block("Quay", (-100, -60), (100, -40))]),
+      `the mooring "Steps" is on the land "Quay", or less than 0.1 m from it`,
+    )
+    expect_refused(
+      reach([("Dock", 0.0, -30.0)], [piece("Osier", [(0, 40), (60, 80), (60, 40), (0, 90)])]),
+      `the outline of the land "Osier" crosses or touches itself`,
+    )
   })
 }

@@ -4,6 +4,8 @@ import json { Json }
 import unicode
 import vectors { vec2 }
 import ./course { Coordinate, Point, Seconds, Waypoint, is_too_fast, top_speed }
+import ./land { Piece }
+import ./segment { hair }
 
 pub type Name = Text where is_name(it), "must be a line of text that isn't blank"
 pub type BoatLength = F64 where 0.1 <= it <= 1000.0, "must be 0.1 to 1000 meters"
@@ -15,6 +17,7 @@ pub type Course = List<Waypoint>
   where it.size >= 2 and times_rise(it), "needs two or more waypoints, each later than the last"
 
 pub type Fleet = List<Boat> where names_differ(it)
+pub type Land = List<Piece> where pieces_differ(it)
 
 // `heading` is the compass bearing that it points along, if its course begins with a wait.
 pub data Boat is Json { name: Name, length: BoatLength, course: Course, heading: Azimuth? = none }
@@ -27,11 +30,23 @@ pub data Sun is Json { azimuth: Azimuth, elevation: Elevation = 35.0 }
 // The middle of the picture, and how many meters it shows from west to east.
 pub data View is Json { x: Coordinate, y: Coordinate, width: ViewWidth }
 
-pub data Scene { sun: Sun, boats: Fleet, moorings: List<Mooring> = [], view: View? }
+pub data Scene {
+  sun: Sun,
+  boats: Fleet,
+  moorings: List<Mooring> = [],
+  land: Land = [],
+  view: View?,
+}
 
-// A scene as it's written. Its boats aren't a Fleet yet, since that couldn't say which name
-// repeats.
-data Draft is Json { sun: Sun, boats: List<Boat>, moorings: List<Mooring> = [], view: View? }
+// A scene as it's written. Its lists aren't a Fleet and a Land yet, since those couldn't say which
+// name repeats.
+data Draft is Json {
+  sun: Sun,
+  boats: List<Boat>,
+  moorings: List<Mooring> = [],
+  land: List<Piece> = [],
+  view: View?,
+}
 
 // XML has no way to write the characters U+FFFE and U+FFFF.
 fn is_name(text: Str) -> Bool {
@@ -47,6 +62,12 @@ fn times_rise(waypoints: [Waypoint]) -> Bool {
 fn names_differ(boats: [Boat]) -> Bool {
   every later in 0..boats.size {
     every earlier in 0..later { boats[earlier].name != boats[later].name }
+  }
+}
+
+fn pieces_differ(pieces: [Piece]) -> Bool {
+  every later in 0..pieces.size {
+    every earlier in 0..later { pieces[earlier].name != pieces[later].name }
   }
 }
 
@@ -90,6 +111,44 @@ fn check_names(names: [Text], owners: Str) {
   }
 }
 
+// A mooring has to be at least this many meters from land.
+const mooring_room = 0.1
+
+fn check_piece(piece: Piece, moorings: [Mooring]) {
+  claim succeeds == is_fair_land(piece, moorings)
+
+  named = "the land \"{piece.name}\""
+  if not (0.0 <= piece.reflect <= 1.0) {
+    fail Mistake { message: "{named} has a reflect of {piece.reflect}, which must be 0 to 1" }
+  }
+
+  if not piece.has_three_corners() {
+    fail Mistake { message: "the outline of {named} has fewer than three different corners" }
+  }
+
+  if piece.meets_itself() {
+    fail Mistake { message: "the outline of {named} crosses or touches itself" }
+  }
+
+  sides = piece.sides()
+  for mooring in moorings {
+    if land.is_within(sides, mooring.place(), mooring_room - hair) {
+      place = "on {named}, or less than {mooring_room} m from it"
+      fail Mistake { message: "the mooring \"{mooring.name}\" is {place}" }
+    }
+  }
+}
+
+// A micrometer is allowed for the rounding of a mooring that's written just 0.1 m off.
+spec fn is_fair_land(piece: Piece, moorings: [Mooring]) -> Bool {
+  0.0 <= piece.reflect <= 1.0
+    and piece.has_three_corners()
+    and not piece.meets_itself()
+    and every mooring in moorings {
+      not land.is_within(piece.sides(), mooring.place(), 0.1 - 1e-6)
+    }
+}
+
 // No leg is faster than 50 m/s, with 2 mm allowed for the rounding of its times and places.
 spec fn has_fair_speeds(boat: Boat) -> Bool {
   every index in 1..boat.course.size {
@@ -104,24 +163,28 @@ spec fn are_told_apart(names: [Text]) -> Bool {
   }
 }
 
-// It has no impossible speed and no repeated name.
+// It has no impossible speed, no repeated name, no mistake in its land and no mooring ashore.
 pub spec fn is_sound(given: Scene) -> Bool {
   are_told_apart(given.boats.map(boat => boat.name))
     and are_told_apart(given.moorings.map(mooring => mooring.name))
+    and are_told_apart(given.land.map(piece => piece.name))
     and every boat in given.boats { has_fair_speeds(boat) }
+    and every piece in given.land { is_fair_land(piece, given.moorings) }
 }
 
 // A misspelled field is an error, so that it can't be ignored without a word.
 pub fn parse(source: [u8]) -> Scene {
   claim if succeeds { is_sound(result) }
 
-  Draft { sun, boats, moorings, view } =
+  Draft { sun, boats, moorings, land: pieces, view } =
     json.decode_strict<Draft>(source, accepts_non_finite: false)
   check_names(boats.map(boat => boat.name), "boats")
   check_names(moorings.map(mooring => mooring.name), "moorings")
+  check_names(pieces.map(piece => piece.name), "pieces of land")
   for boat in boats { check_speeds(boat) }
+  for piece in pieces { check_piece(piece, moorings) }
 
-  Scene { sun, boats, moorings, view }
+  Scene { sun, boats, moorings, land: pieces, view }
 }
 
 // Returns when the last boat reaches the end of its course, or 0 if there are no boats.

@@ -144,3 +144,39 @@ test "a scene is refused just when two boats or two moorings differ only by spac
   expect is_accepted("\{\"sun\": \{\"azimuth\": 0}, {lists}}")
     == not (has_repeat(boats) or has_repeat(moorings))
 }
+
+const quay = `"outline": [{"x": 0, "y": -40}, {"x": 90, "y": -40}, {"x": 90, "y": -60}]`
+
+fn problem_with_land(pieces: [Text]) -> Text {
+  problem_after(`"boats"`, "\"land\": [\{{pieces.join("}, \{")}}], \"boats\"")
+}
+
+test "each mistake in the land is pointed out, with the piece's name" {
+  named = "\"name\": \"Quay\", {quay}"
+  expect problem_with_land([named + each("", `, "reflect": 0`, `, "reflect": 1`)]) == "accepted"
+  reflect = each("-0.1", "1.01")
+  expect problem_with_land(["{named}, \"reflect\": {reflect}"])
+    == "the land \"Quay\" has a reflect of {reflect}, which must be 0 to 1"
+  expect problem_with_land([named, named.replace("Quay", "Quay\u{a0}")])
+    == `two pieces of land are named "Quay"`
+  expect problem_with_land([named, named.replace("Quay", each("quay", "Dock"))]) == "accepted"
+  for short in [named.replace("-60", "-40"), `"name": "Quay", "outline": []`] {
+    expect problem_with_land([short])
+      == `the outline of the land "Quay" has fewer than three different corners`
+  }
+
+  expect problem_with_land([named.replace(`90, "y": -60`, `45, "y": -40`)])
+    == `the outline of the land "Quay" crosses or touches itself`
+}
+
+test "a mooring may be just 0.1 m from land, but no nearer, and not on it" {
+  (y, is_fair) = each(("-20.6", true), ("-20.599", false), ("-20.5", false), ("-10", false))
+  expect problem_with_land([
+    "\"name\": \"Quay\", {quay.replace("-40", y).replace(`"x": 0`, `"x": -90`)}",
+  ])
+    == if is_fair {
+      "accepted"
+    } else {
+      `the mooring "Dock" is on the land "Quay", or less than 0.1 m from it`
+    }
+}
