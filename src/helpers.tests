@@ -33,8 +33,8 @@ pub fn Siting.piece(self, given: Piece) -> Piece {
   Piece { ..given, outline: places.map(place => Corner { x: place.x, y: place.y }) }
 }
 
-pub fn study_of(boats: [Boat], now: F64) -> Study {
-  Study.of(Snapshot.of(Scene { sun: Sun { azimuth: 300.0 }, boats, view: none }, now))
+pub fn study_of(boats: [Boat], now: F64, land: [Piece] = []) -> Study {
+  Study.of(Snapshot.of(Scene { sun: Sun { azimuth: 300.0 }, boats, land, view: none }, now))
 }
 
 // The plain version of the water's level, which adds up every train and skips nothing.

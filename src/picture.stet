@@ -3,6 +3,7 @@ import shading { Rgb, vec2 }
 import ./figures
 import ./foam
 import ./frame { Frame }
+import ./ground
 import ./study { Study }
 import ./surface
 import ./water { Light }
@@ -21,6 +22,7 @@ fn paint_row(study: Study, frame: Frame, row: Int) -> List<Rgb> {
     foam.paint(edit colors, wake, study.snapshot.now, frame, row)
   }
 
+  ground.paint(edit colors, study.shore, frame, row)
   for wake in study.wakes {
     figures.paint_hull(edit colors, wake.hull, light, frame, row)
   }

@@ -1,5 +1,5 @@
 import ./course { Point }
-import ./helpers { boat, study_of }
+import ./helpers { block, boat, piece, study_of }
 import ./scene { Mooring }
 
 // Returns the pixel at a place, in a picture with 1 m pixels.
@@ -34,4 +34,36 @@ test "a mooring has a buoy" {
   study.snapshot.moorings.push(Mooring { name: "Dock", x: 7.0, y: 9.0 })
   expect pixel_at(study, 7.0, 9.0) == [0xff, 0x8a, 0x2a]
   expect pixel_at(study, 7.0, -9.0) == calm
+}
+
+const on_land: [u8] = [0xb0, 0xa8, 0x68]
+
+test "land is one color, with no seam where pieces touch or overlap" {
+  west = piece("West", [(-20, -20), (7, -20), (-6, 20), (-20, 20)])
+  east = piece("East", [(7, -20), (20, -20), (20, 20), (-6, 20)])
+  study = study_of([], 0.0, [west, east, block("Inner", (-3, -3), (9, 9))])
+  frame = Frame { center: Point { x: 0.1, y: 0.2 }, pixel: 1.0, width: 30, height: 30 }
+  expect paint(study, frame).bytes.chunks(3).all(pixel => pixel == on_land)
+  expect pixel_at(study, each(-21.0, 21.0), 0.0) == calm
+}
+
+test "a shoreline is smooth, whichever way it runs" {
+  study = study_of([], 0.0, [block("Bank", (0, 0), (50, 50))])
+  offsets = [-0.5, -0.25, 0.0, 0.25, 0.5]
+  for reds in [
+    offsets.map(x => pixel_at(study, x, 9.0)[0]),
+    offsets.map(y => pixel_at(study, 9.0, y)[0]),
+  ] {
+    expect (reds[0], reds[4]) == (calm[0], on_land[0])
+    for step in 1..5 { expect 25 < Int(reds[step]) - Int(reds[step - 1]) < 45 }
+  }
+}
+
+test "land is under hulls and buoys, and doesn't widen the view" {
+  boats = [boat("a", 30.0, [(0, 0, -100), (20, 0, 0)])]
+  var study = study_of(boats, 20.0, [block("Quay", (1, -900), (900, 900))])
+  expect Frame.of(study, 60, 40) == Frame.of(northbound(20.0), 60, 40)
+  expect pixel_at(study, 2.0, -15.0) == pixel_at(northbound(20.0), 2.0, -15.0)
+  study.snapshot.moorings.push(Mooring { name: "Dock", x: 0.8, y: 9.0 })
+  expect pixel_at(study, 1.6, 9.0) == [0xff, 0x8a, 0x2a]
 }

@@ -39,6 +39,24 @@ proof fn sorted_boats_agree(a: Scene, b: Scene, now: F64) {
   name_order_is_unique(first, second)
 }
 
+proof fn sorted_land_agrees(a: Scene, b: Scene) {
+  require is_permutation(a.land, b.land)
+
+  claim identical(land_in_order(a.land), land_in_order(b.land))
+
+  prove every one in a.land {
+    every other in a.land {
+      if one.name == other.name { identical(one, other) }
+    }
+  }
+
+  permutation_sorted(
+    land_in_order(a.land),
+    land_in_order(b.land),
+    (x, y) => x.name[..] < y.name[..],
+  )
+}
+
 spec fn names_are_distinct(boats: [Boat]) -> Bool {
   every later in 0..boats.size {
     every earlier in 0..later { boats[earlier].name != boats[later].name }

@@ -2,14 +2,16 @@
 import parallel
 import ./blame { Finding, height_at }
 import ./scene { Scene }
+import ./shore { Shore }
 import ./snapshot { Snapshot, is_boat_so_far }
 import ./wake { Wake }
 
 // There's a wake for each of the snapshot's boats, and a finding for each mooring, in their order.
-pub data Study { snapshot: Snapshot, wakes: List<Wake>, findings: List<Finding> }
+pub data Study { snapshot: Snapshot, shore: Shore, wakes: List<Wake>, findings: List<Finding> }
 
 pub fn Study.of(take snapshot: Snapshot) -> Study {
   claim if succeeds { identical(result.snapshot, snapshot) }
+  claim if succeeds { identical(result.shore, Shore.of(snapshot.land)) }
 
   // Every boat has its wake.
   claim if succeeds {
@@ -25,10 +27,11 @@ pub fn Study.of(take snapshot: Snapshot) -> Study {
     }
   }
 
+  shore = Shore.of(snapshot.land)
   wakes = snapshot.boats.map(boat => wake.shed(boat, snapshot.now))
   findings =
     parallel.map(snapshot.moorings, mooring => blame.investigate(mooring, wakes, snapshot.now))
-  Study { snapshot, wakes, findings }
+  Study { snapshot, shore, wakes, findings }
 }
 
 // No boat that has set out escapes the blame. If its waves reach 5 mm at a mooring, then it's
