@@ -5,12 +5,14 @@ import json
 import system
 import ./course { Seconds }
 import ./frame { Frame, Pixels }
+import ./grounding { Aground }
 import ./picture
 import ./report
 import ./scene { Scene }
 import ./sheet
 import ./snapshot { Snapshot }
 import ./study { Study }
+import ./wake { TooLong }
 
 // The picture is the only file that's ever written, so the claims of `run` cover every write.
 claim never uses files except [files.read, io.save_or_print]
@@ -146,8 +148,14 @@ fn run(options: Options) {
   given = read_scene(options.scene)
   output: Output? = if options.out is some(file) { check_output(file, options.scene) } else { none }
   now = options.at else given.end_time()
-  result = Study.of(Snapshot.of(given, now)) catch e {
-    fail Failure.bad_input("the course of {e.boat} is too long for a boat of its size")
+  result = Study.of(Snapshot.of(given, now)) catch failure {
+    fail Failure.bad_input(match failure {
+      TooLong(e) => "the course of {e.boat} is too long for a boat of its size"
+      Aground(e) => {
+        place = "on the land \"{e.piece}\" at {report.seconds(e.time)}"
+        "{options.scene.text()}: \"{e.boat}\" runs aground {place}"
+      }
+    })
   }
 
   if output is some(wanted) {

@@ -347,3 +347,18 @@ test "a mooring that's 5 cm from a quay is refused, and so is a crossed outline"
     )
   })
 }
+
+test "a boat that swings wide onto a bank is refused, but only once it has touched" with scenarios {
+  belle = boat_json("Belle", [(0, -200, 0), (40, 0, 0), (70, 0, 150)], 30)
+  source =
+    with_land(scene_with([belle], ("Dock", -110, -30)), [block("Mudbank", (12, 5), (100, 120))])
+  with_tool(() => {
+    write_file("mud.json", source)
+    expect run_command("mud.json -o out.ppm --width 6 --height 4")
+      == refusal(`mud.json: "Belle" runs aground on the land "Mudbank" at 43 s`)
+    expect read_file_bytes("out.ppm") is none
+    expect run_command("mud.json --at 38").stdout
+      == "Wave heights from crest to trough, up to 38 s\n\n"
+        + "Dock: rocked most by Belle\n  0.334 m  Belle, highest at 37.7 s\n"
+  })
+}

@@ -1,6 +1,7 @@
 // Works out the wakes and the findings for a snapshot.
 import parallel
 import ./blame { Finding, height_at }
+import ./grounding
 import ./scene { Scene }
 import ./shore { Shore }
 import ./snapshot { Snapshot, is_boat_so_far }
@@ -20,6 +21,14 @@ pub fn Study.of(take snapshot: Snapshot) -> Study {
     }
   }
 
+  // There's no study of a moment by which a boat is found to have run aground.
+  claim if succeeds {
+    every index, boat in snapshot.boats {
+      hull = result.wakes[index].hull
+      grounding.find(boat, hull, snapshot.land, result.shore, snapshot.now) is none
+    }
+  }
+
   // Every mooring has its finding, which weighs all of the wakes.
   claim if succeeds {
     result.findings.size == snapshot.moorings.size and every index, mooring in snapshot.moorings {
@@ -29,6 +38,12 @@ pub fn Study.of(take snapshot: Snapshot) -> Study {
 
   shore = Shore.of(snapshot.land)
   wakes = snapshot.boats.map(boat => wake.shed(boat, snapshot.now))
+  groundings = List.filled_by(wakes.size, index => {
+    grounding.find(snapshot.boats[index], wakes[index].hull, snapshot.land, shore, snapshot.now)
+  })
+
+  if groundings.filter_map(found => found).min_by(found => found.time) is some(first) { fail first }
+
   findings =
     parallel.map(snapshot.moorings, mooring => blame.investigate(mooring, wakes, snapshot.now))
   Study { snapshot, shore, wakes, findings }

@@ -44,7 +44,7 @@ fn Hull.is_backing_along(self, travel: Point) -> Bool {
 // The hull pivots about its middle, which doesn't slip sideways. So in a steady turn the stern
 // follows the bow's track, and a boat whose course doubles back goes astern. But in a turn of less
 // than about half its length in radius, that would leave it backing too, so there it skids around.
-fn Hull.sail(edit self, leg: Leg, from: F64, to: F64) {
+pub fn Hull.sail(edit self, leg: Leg, from: F64, to: F64) {
   claim identical(@bow, leg.place_at(to)) and identical(@length, old @length)
 
   (bow, travel, before) = (leg.place_at(to), leg.direction_at(to), @heading)
@@ -72,10 +72,18 @@ fn Hull.sail(edit self, leg: Leg, from: F64, to: F64) {
 
 // Steps have to be short enough that even the shortest waves of two neighbors are less than a cycle
 // apart. Otherwise they would add up where the real waves cancel.
-fn step_count(leg: Leg, band: Band) -> Int {
+pub fn step_count(leg: Leg, band: Band) -> Int {
   if leg.is_drift() { return 0 }
   cycles = leg.duration() / band.shortest_period() + leg.length_bound() * band.highest / tau
   cycles.ceil().to_int() else panic("a scene's ranges keep this small enough")
+}
+
+// Returns the middle and the end of one of a leg's steps.
+pub fn times_of_step(leg: Leg, step: Int, count: Int) -> (F64, F64) {
+  (
+    leg.from.time + leg.duration() * (F64(step) + 0.5) / F64(count),
+    leg.from.time + leg.duration() * F64(step + 1) / F64(count),
+  )
 }
 
 // In each step, the bow heaps up the water that it displaces and the stern leaves a hollow.
@@ -96,8 +104,7 @@ fn Wake.follow(edit self, leg: Leg, now: F64) {
     invariant identical(@hull.length, old @hull.length)
     invariant adds_along(leg, @hull.length, now, old @trains, @trains)
 
-    born = leg.from.time + leg.duration() * (F64(step) + 0.5) / F64(count)
-    step_end = leg.from.time + leg.duration() * F64(step + 1) / F64(count)
+    (born, step_end) = times_of_step(leg, step, count)
     if born > now or step_end > now { break }
     if @trains.size >= max_trains { fail TooLong { boat: @name } }
 
@@ -142,7 +149,7 @@ spec fn are_shed_along(legs: [Leg], length: F64, trains: [Train]) -> Bool {
 }
 
 // Returns which way a boat points if its course begins with a wait, until it moves.
-fn resting_heading(boat: Boat) -> Point {
+pub fn resting_heading(boat: Boat) -> Point {
   bearing = boat.heading else return vec2(1.0, 0.0)
   vec2(bearing.to_radians().sin(), bearing.to_radians().cos())
 }

@@ -1,0 +1,134 @@
+// Finds whether a boat has run aground, by sailing its hull again in the steps that its wake took.
+import vectors { vec2 }
+import ./course { Leg, Point }
+import ./land { Piece }
+import ./scene { Boat }
+import ./segment { Segment, hair }
+import ./shore { Shore }
+import ./wake { Hull }
+import ./waves { Band }
+
+// `time` is when the boat first touched the piece of land.
+pub data Aground { boat: Text, piece: Text, time: F64 }
+
+// A hull is taken to slide straight over no more than this share of its length.
+const longest_slide = 0.001
+
+// A touch is timed to within this many seconds.
+const time_precision = 0.01
+
+data Pose { time: F64, hull: Hull }
+data Touch { time: F64, side: Segment }
+
+fn Pose.sailed_to(self, leg: Leg, time: F64) -> Pose {
+  var hull = @hull
+  hull.sail(leg, @time, time)
+  Pose { time, hull }
+}
+
+pub fn keel_of(hull: Hull) -> Segment { Segment { from: hull.stern(), to: hull.bow } }
+
+// Returns how far a place is ahead of the bow, and how far to its left.
+fn seen_from(hull: Hull, place: Point) -> Point {
+  vec2(hull.heading.dot(place - hull.bow), hull.heading.cross(place - hull.bow))
+}
+
+// A keel that's clear of a side can only come to touch it with an end of one or the other. Each
+// end's whole way is tried, so no land is too thin or too small to be found.
+fn slides_onto(from: Hull, to: Hull, side: Segment) -> Bool {
+  own_keel = Segment { from: vec2(-from.length, 0.0), to: vec2(0.0, 0.0) }
+  side.touches(keel_of(from))
+    or side.touches(Segment { from: from.bow, to: to.bow })
+    or side.touches(Segment { from: from.stern(), to: to.stern() })
+    or [side.from, side.to].any(corner => {
+      own_keel.touches(Segment { from: seen_from(from, corner), to: seen_from(to, corner) })
+    })
+}
+
+// Searches part of the step that begins at `start`, and halves it wherever land is near.
+fn touch_between(from: Pose, to: Pose, start: Pose, leg: Leg, sides: [Segment]) -> Touch? {
+  moved =
+    max((to.hull.bow - from.hull.bow).length(), (to.hull.stern() - from.hull.stern()).length())
+
+  // A curve goes farther than the line between its ends, but in one step not twice as far.
+  near = sides.filter(side => side.gap_to(keel_of(from.hull)) <= 2.0 * moved + hair)
+  if near.is_empty() { return none }
+
+  middle = from.time + (to.time - from.time) / 2.0
+  can_halve = from.time < middle < to.time
+  if moved <= longest_slide * from.hull.length or not can_halve {
+    side = try near.first_where(side => slides_onto(from.hull, to.hull, side))
+    if to.time - from.time <= time_precision or not can_halve {
+      return Touch { time: from.time, side }
+    }
+  }
+
+  halfway = start.sailed_to(leg, middle)
+  touch_between(from, halfway, start, leg, near) else touch_between(halfway, to, start, leg, near)
+}
+
+// The sides that a hull could touch in a step that begins with its bow within a length of `center`.
+data Vicinity { center: Point, sides: List<Segment> }
+
+fn Vicinity.of(hull: Hull, shore: Shore) -> Vicinity {
+  sides = shore.sides.filter(side => side.distance_to(hull.bow) <= 3.0 * hull.length)
+  Vicinity { center: hull.bow, sides }
+}
+
+fn Vicinity.touch_in_step(edit self, from: Pose, to: Pose, leg: Leg, shore: Shore) -> Touch? {
+  if (from.hull.bow - @center).length() > from.hull.length { self = Vicinity.of(from.hull, shore) }
+  touch_between(from, to, from, leg, @sides)
+}
+
+// At each time up to now, this has the hull just as `wake.shed` would leave it then.
+fn touch_on_course(boat: Boat, shore: Shore, now: F64) -> Touch? {
+  hull = Hull {
+    length: boat.length,
+    bow: boat.course[0].place(),
+    heading: wake.resting_heading(boat),
+  }
+
+  var pose = Pose { time: boat.course[0].time, hull }, has_moved = false
+  var vicinity = Vicinity.of(hull, shore)
+  for leg in course.legs(boat.course, boat.length) {
+    if leg.from.time > now { break }
+    if not has_moved and not leg.is_drift() { (pose.hull.heading, has_moved) = (leg.leaving, true) }
+
+    count = wake.step_count(leg, Band.of_hull(boat.length))
+    for step in 0..count {
+      (born, step_end) = wake.times_of_step(leg, step, count)
+      if step_end > now { break }
+      next = pose.sailed_to(leg, born).sailed_to(leg, step_end)
+      if vicinity.touch_in_step(pose, next, leg, shore) is some(touch) { return touch }
+      pose = copy next
+    }
+
+    last = pose.sailed_to(leg, min(now, leg.to.time))
+    if vicinity.touch_in_step(pose, last, leg, shore) is some(touch) { return touch }
+    pose = copy last
+  }
+
+  none
+}
+
+// `drawn` is the boat's hull as the picture shows it now. `shore` has the sides of these pieces.
+pub fn find(boat: Boat, drawn: Hull, pieces: [Piece], shore: Shore, now: F64) -> Aground? {
+  // A boat that's passed didn't start on land, and isn't drawn across any side.
+  claim if result is none and not pieces.is_empty() {
+    every piece in pieces { not land.encloses(piece.sides(), boat.course[0].place()) }
+      and every side in shore.sides { not side.touches(keel_of(drawn)) }
+  }
+
+  if pieces.is_empty() { return none }
+  start = boat.course[0]
+  if pieces.first_where(piece => land.encloses(piece.sides(), start.place())) is some(piece) {
+    return Aground { boat: boat.name, piece: piece.name, time: start.time }
+  }
+
+  under_hull = shore.sides.first_where(side => side.touches(keel_of(drawn)))
+  touch =
+    try (touch_on_course(boat, shore, now) else under_hull.map(side => Touch { time: now, side }))
+  touched = pieces.first_where(piece => piece.sides().has(touch.side))
+    else panic("each side is some piece's")
+  Aground { boat: boat.name, piece: touched.name, time: touch.time }
+}

@@ -1,0 +1,145 @@
+import ./course { Waypoint }
+import ./helpers { Siting, block, boat, piece, study_of }
+import ./land { Corner }
+
+fn aground(boats: [Boat], pieces: [Piece], now: F64) -> Aground? {
+  _ = study_of(boats, now, pieces) catch Aground(found) { return found }
+  none
+}
+
+fn expect_touch_at(time: F64, given: Boat, pieces: [Piece]) {
+  expect aground([given], pieces, time - 0.05) is none
+  for now in [time + 0.05, 1e10] {
+    expect aground([given], pieces, now) is some(found) and found.time.is_near(time, 0.02)
+  }
+}
+
+fn sited(given: Boat, siting: Siting) -> Boat {
+  waypoints = given.course.map(waypoint => {
+    place = siting.place(waypoint.x, waypoint.y)
+    Waypoint { time: waypoint.time, x: place.x, y: place.y }
+  })
+
+  Boat { ..given, course: waypoints }
+}
+
+// A triangle that's a millimeter across, with a corner at this place.
+fn speck(place: Point) -> Piece {
+  outline = [(0.0, 0.0), (0.001, 0.0), (0.0, 0.001)].map(((east, north)) => Corner {
+    x: place.x + east,
+    y: place.y + north,
+  })
+
+  Piece { name: "Speck", outline }
+}
+
+test "a bow that meets a bank, or only grazes a corner, is timed on any map" (siting: Siting) {
+  belle = sited(boat("a", 30.0, [(0, 0, 0), (40, 200, 0)]), siting)
+  for hit in [block("Bank", (101, -9), (500, 9)), piece("Point", [(101, 0), (110, 9), (90, 9)])] {
+    expect_touch_at(20.2, belle, [siting.piece(hit)])
+  }
+}
+
+test "a boat may run along a quay with a millimeter to spare" (siting: Siting) {
+  outline = [(-99.0, 0.001), (300.0, 0.001), (0.0, 50.0)].map(((x, y)) => Corner { x, y })
+  belle = sited(boat("a", 30.0, [(0, 0, 0), (40, 200, 0)]), siting)
+  expect aground([belle], [siting.piece(Piece { name: "Quay", outline })], 99.0) is none
+}
+
+test "a boat that starts on land, or across it, is aground once it has set out" {
+  under = each(block("a", (-900, -900), (900, 900)), block("a", (-16, -1), (-15, 1)))
+  belle = boat("Belle", 30.0, [(7, 0, 0), (40, each(0, 200), 0)])
+  expect aground([belle], [under], 6.9) is none
+  expect aground([belle], [under], each(7.0, 99.0))
+    == Aground { boat: "Belle", piece: "a", time: 7.0 }
+}
+
+test "a slow drift can carry the middle of a hull over a speck of land" {
+  barge = boat("a", 30.0, [(0, 0, 0), (20_000, 0, 2)])
+  expect_touch_at(12_339.99, barge, [speck(vec2(-15.0, 1.234))])
+}
+
+test "a waiting boat lies along its heading, and along its first move only once that begins" {
+  barge = Boat { ..boat("a", 30.0, [(0, 0, 0), (50, 0, 0), (90, 200, 0)]), heading: 0.0 }
+  expect_touch_at(50.0, barge, [block("West", (-90, -90), (-6, 90))])
+  south = block("South", (-90, -90), (90, -6))
+  expect_touch_at(0.0, barge, [south])
+  expect aground([Boat { ..barge, heading: none }], [south], 99.0) is none
+}
+
+test "a boat that backs can run aground stern first" {
+  ferry = boat("a", 30.0, [(0, 0, 0), (20, 100, 0), (60, -100, 0)])
+  expect_touch_at(44.0, ferry, [block("Bank", (-90, -9), (-50, 9))])
+}
+
+test "of several boats and pieces, the first to touch are named" {
+  boats = [boat("Ark", 9.0, [(0, 0, 0), (40, 90, 0)]), boat("Wren", 9.0, [(0, 0, 9), (9, 90, 9)])]
+  pieces = [block("Far", (60, -50), (70, 50)), block("Near", (40, -50), (50, 50))]
+  expect aground(boats, pieces, 40.0) is some(found)
+    and (found.boat, found.piece) == ("Wren", "Near")
+}
+
+// Short moves make waits, drifts, skids and reversals.
+data Move { seconds: u8, east: i8, north: i8, is_short: Bool }
+type Moves = List<Move> where 1 <= it.size <= 4
+
+fn wanderer(moves: [Move]) -> Boat {
+  var last = Waypoint { time: 0.0, x: 0.0, y: 0.0 }
+  var waypoints: List<Waypoint> = [last]
+  for move in moves {
+    scale = if move.is_short { 0.02 } else { 0.5 }
+    last = Waypoint {
+      time: last.time + 2.0 + F64(move.seconds % 20),
+      x: last.x + F64(move.east) * scale,
+      y: last.y + F64(move.north) * scale,
+    }
+
+    waypoints.push(last)
+  }
+
+  Boat { name: "a", length: 30.0, course: waypoints, heading: 20.0 }
+}
+
+fn drawn_at(given: Boat, now: F64) -> Hull { study_of([given], now).wakes[0].hull }
+
+test "a speck under any part of a hull, as it's ever drawn, grounds it by then and for good" (
+  moves: Moves,
+  moment: u8,
+  part: u8,
+) {
+  given = wanderer(moves)
+  time = given.course[moves.size].time * F64(moment) / 255.0
+  hull = drawn_at(given, time)
+  place = hull.bow.mix(hull.stern(), F64(part) / 255.0)
+
+  // The speck is centered on that place.
+  rock = speck(place - vec2(0.0003, 0.0003))
+  found = aground([given], [rock], 1e4) else panic("the boat should be aground")
+  expect found.time <= time
+
+  // The hull was really there at about the time that's given.
+  expect List
+    .filled_by(12, n => found.time + F64(n) * 0.001)
+    .any(then => keel_of(drawn_at(given, then)).distance_to(place) < 0.15)
+}
+
+test "a wall only grounds a boat that's drawn within 5 mm of it" (moves: Moves) {
+  set_time_limit(120s)
+  given = wanderer(moves)
+  end = given.course[moves.size].time
+  reaches = List.filled_by(201, n => {
+    hull = drawn_at(given, end * F64(n) / 200.0)
+    max(hull.bow.y, hull.stern().y)
+  })
+
+  farthest = reaches.max() else 0.0
+  outline =
+    [(-900.0, 0.01), (900.0, 0.01), (0.0, 90.0)].map(((x, y)) => Corner { x, y: farthest + y })
+
+  // A hull may go farther between those moments, but then it has to be drawn there.
+  if aground([given], [Piece { name: "Wall", outline }], end) is some(found) {
+    expect List
+      .filled_by(101, n => drawn_at(given, found.time + F64(n) * 1e-4))
+      .any(hull => max(hull.bow.y, hull.stern().y) > farthest + 0.005)
+  }
+}
