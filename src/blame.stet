@@ -1,6 +1,7 @@
 // Finds which boat rocks a mooring most.
 import ./record { Extremes, Record, measure }
 import ./scene { Mooring }
+import ./shore { Shore }
 import ./wake { Wake }
 
 // A lower wave rocks nothing. Long swells of a millimeter or two run far ahead of any wake, over
@@ -13,8 +14,8 @@ pub data Impact { boat: Text, record: Record, extremes: Extremes, height_mm: Siz
 // `impacts` has each boat whose waves were felt at the mooring, with the highest first.
 pub data Finding { mooring: Mooring, impacts: List<Impact> }
 
-fn impact_of(wake: Wake, mooring: Mooring, now: F64) -> Impact {
-  record = measure(wake, mooring.place(), now)
+fn impact_of(wake: Wake, shore: Shore, mooring: Mooring, now: F64) -> Impact {
+  record = measure(wake, shore, mooring.place(), now)
   extremes = record.extremes()
   Impact { boat: wake.name, record, extremes, height_mm: extremes.height_mm() }
 }
@@ -48,32 +49,32 @@ fn Finding.of(mooring: Mooring, impacts: [Impact]) -> Finding {
 // Returns the impact of the boat that's to blame, if any is.
 pub fn Finding.worst(self) -> read Impact? { @impacts.first() }
 
-pub fn height_at(mooring: Mooring, wake: Wake, now: F64) -> Int {
-  measure(wake, mooring.place(), now).extremes().height_mm()
+pub fn height_at(mooring: Mooring, wake: Wake, shore: Shore, now: F64) -> Int {
+  measure(wake, shore, mooring.place(), now).extremes().height_mm()
 }
 
-pub fn investigate(mooring: Mooring, wakes: [Wake], now: F64) -> Finding {
+pub fn investigate(mooring: Mooring, wakes: [Wake], shore: Shore, now: F64) -> Finding {
   claim identical(result.mooring, mooring)
 
   // No boat is blamed exactly when no boat's waves there reach 5 mm.
-  claim (result.worst() is none) == every wake in wakes { height_at(mooring, wake, now) < 5 }
+  claim (result.worst() is none) == every wake in wakes { height_at(mooring, wake, shore, now) < 5 }
 
   // The boat that's blamed is one of these, it's given its own height, and no boat's is larger.
   claim if result.worst() is some(worst) {
     any wake in wakes {
-      wake.name == worst.boat and height_at(mooring, wake, now) == worst.height_mm
+      wake.name == worst.boat and height_at(mooring, wake, shore, now) == worst.height_mm
     }
   }
 
   claim if result.worst() is some(worst) {
-    every wake in wakes { height_at(mooring, wake, now) <= worst.height_mm }
+    every wake in wakes { height_at(mooring, wake, shore, now) <= worst.height_mm }
   }
 
   // Each boat that was felt is listed with its own height and record, and no other is.
   claim every wake in wakes {
-    if height_at(mooring, wake, now) >= 5 {
+    if height_at(mooring, wake, shore, now) >= 5 {
       any impact in result.impacts {
-        impact.boat == wake.name and impact.height_mm == height_at(mooring, wake, now)
+        impact.boat == wake.name and impact.height_mm == height_at(mooring, wake, shore, now)
       }
     }
   }
@@ -81,8 +82,8 @@ pub fn investigate(mooring: Mooring, wakes: [Wake], now: F64) -> Finding {
   claim every impact in result.impacts {
     impact.height_mm >= 5 and any wake in wakes {
       impact.boat == wake.name
-        and impact.height_mm == height_at(mooring, wake, now)
-        and identical(impact.record, measure(wake, mooring.place(), now))
+        and impact.height_mm == height_at(mooring, wake, shore, now)
+        and identical(impact.record, measure(wake, shore, mooring.place(), now))
     }
   }
 
@@ -93,5 +94,5 @@ pub fn investigate(mooring: Mooring, wakes: [Wake], now: F64) -> Finding {
 
   claim if is_in_name_order { is_ranked(result.impacts) }
 
-  Finding.of(mooring, wakes.map(wake => impact_of(wake, mooring, now)))
+  Finding.of(mooring, wakes.map(wake => impact_of(wake, shore, mooring, now)))
 }

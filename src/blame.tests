@@ -7,7 +7,7 @@ fn passing(name: Str, length: F64, north: Int) -> Wake {
 }
 
 fn ranking(wakes: [Wake]) -> Text {
-  finding = investigate(Mooring { name: "Dock", x: 0.0, y: 0.0 }, wakes, 40.0)
+  finding = investigate(Mooring { name: "Dock", x: 0.0, y: 0.0 }, wakes, Shore {}, 40.0)
   expect finding.worst()?.boat == finding.impacts.first()?.boat
   finding.impacts.map(impact => impact.boat).join(" ")
 }

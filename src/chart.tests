@@ -34,7 +34,8 @@ test "each mooring gets a strip with its verdict, in the color of the boat" {
   expect render(study, 0.0).is_empty() and height(study) == 0.0
 
   moorings = [Mooring { name: "Dock", x: 30.0, y: 9.0 }, Mooring { name: "Pool", x: 9e3, y: 0.0 }]
-  study.findings = moorings.map(mooring => blame.investigate(mooring, study.wakes, 20.0))
+  study.findings =
+    moorings.map(mooring => blame.investigate(mooring, study.wakes, study.shore, 20.0))
   drawn = markup_of(study)
   expect drawn.contains(`fill="#7fe0ff">rocked most by Belle<`)
     and drawn.contains(">rocked by no boat<")

@@ -362,3 +362,49 @@ test "a boat that swings wide onto a bank is refused, but only once it has touch
         + "Dock: rocked most by Belle\n  0.334 m  Belle, highest at 37.7 s\n"
   })
 }
+
+// Returns the report for a scene, without its heading.
+fn findings(source: Str, options: Str = "") -> Text {
+  write_file("scene.json", source)
+  result = run_command("scene.json {options}")
+  expect (result.exit_code, result.stderr) == (0, "")
+  result.stdout.cut_text("\n\n").1 else panic("a report has a heading")
+}
+
+test "a spit shuts a pool off from one boat, and not from the one that's in it" with scenarios {
+  source = reach(
+    [("Back Pool", 0.0, 46.0), ("Town Quay", -10.0, -40.0)],
+    [block("Long Spit", (-400, 25), (400, 35))],
+    [boat_json("Wren", [(30, -60, 62), (70, 60, 62)], 8)],
+  )
+  with_tool(() => {
+    expect findings(source) == """
+      Back Pool: rocked most by Wren
+        0.057 m  Wren, highest at 69.8 s
+
+      Town Quay: rocked most by Belle
+        0.299 m  Belle, highest at 64.4 s
+
+      """
+  })
+}
+
+test "an island shelters its lee, and partly its shoulder" with scenarios {
+  source = reach(
+    [("Above", -90.0, 45.0), ("Lee", 3.0, 44.0), ("Shoulder", -18.0, 45.0)],
+    [piece("Eel Island", [(-40, 20), (-30, 35), (40, 35), (45, 20), (0, 15), (-40, 20)])],
+  )
+  with_tool(() => {
+    expect findings(source) == """
+      Above: rocked most by Belle
+        0.240 m  Belle, highest at 51.5 s
+
+      Lee: rocked most by Belle
+        0.026 m  Belle, highest at 77 s
+
+      Shoulder: rocked most by Belle
+        0.130 m  Belle, highest at 66.1 s
+
+      """
+  })
+}

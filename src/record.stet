@@ -1,5 +1,6 @@
 // What a gauge at one place would have recorded of one boat's waves.
 import ./course { Point }
+import ./shore { Shore }
 import ./wake { Wake }
 import ./waves { Band }
 
@@ -35,7 +36,7 @@ simd fn add_train(
 }
 
 // Records from the boat's first wave up to `now`.
-pub fn measure(wake: Wake, place: Point, now: F64) -> Record {
+pub fn measure(wake: Wake, shore: Shore, place: Point, now: F64) -> Record {
   band = wake.band
   interval = band.shortest_period() / samples_per_shortest_period
   var spells = List<Spell>()
@@ -46,6 +47,7 @@ pub fn measure(wake: Wake, place: Point, now: F64) -> Record {
     arrives = distance / band.fastest()
     leaves = min(distance / band.slowest(), band.lifetime)
     if arrives >= leaves or train.born > now { continue }
+    if not shore.is_clear(train.origin, place) { continue }
 
     if not (spells.last() is some(last) and train.born <= last.time_of(last.levels.size)) {
       spells.push(Spell { start: train.born, interval, levels: [] })

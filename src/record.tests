@@ -7,13 +7,13 @@ fn passing(length: F64, now: F64) -> Wake {
 }
 
 fn height_at(length: F64, y: F64, now: F64) -> Int {
-  measure(passing(length, now), vec2(100.0, y), now).extremes().height_mm()
+  measure(passing(length, now), Shore {}, vec2(100.0, y), now).extremes().height_mm()
 }
 
 test "a record agrees with the plain sum of every train" (x: u8, y: i8, now: u8) {
   wake = passing(30.0, F64(now))
   place = vec2(F64(x), F64(y))
-  for spell in measure(wake, place, F64(now)).spells {
+  for spell in measure(wake, Shore {}, place, F64(now)).spells {
     expect spell.time_of(spell.levels.size - 1) <= F64(now) + 1e-9
     for sample in 0..spell.levels.size by 7 {
       expected = plain_level(wake, place, spell.time_of(sample))
@@ -26,7 +26,7 @@ test "a record leaves out no waves, before, between or after its spells" (x: u8,
   ferry = boat("a", 30.0, [(0, 0, 0), (20, 100, 0), (400, 100, 0), (420, 200, 30)])
   (place, end) = (vec2(F64(x), F64(y)), F64(now % 700))
   wake = shed(ferry, end)
-  spells = measure(wake, place, end).spells
+  spells = measure(wake, Shore {}, place, end).spells
   for second in 0..=Int(now % 700) {
     time = F64(second)
     is_recorded = spells.any(spell => spell.start <= time <= spell.time_of(spell.levels.size))
@@ -53,7 +53,7 @@ test "waves are lower from a smaller boat and farther away, and absent before th
 test "a second pass after a wait of years is recorded, and the wait isn't" {
   later = 1_000_000_000
   ferry = boat("a", 30.0, [(0, 0, 0), (30, 60, 0), (later, 60, 0), (later + 20, 160, 0)])
-  record = measure(shed(ferry, 2e9), vec2(100.0, 20.0), 2e9)
+  record = measure(shed(ferry, 2e9), Shore {}, vec2(100.0, 20.0), 2e9)
   expect record.spells.size == 2
   expect record.extremes().crest_time > F64(later)
 }

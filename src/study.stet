@@ -32,7 +32,10 @@ pub fn Study.of(take snapshot: Snapshot) -> Study {
   // Every mooring has its finding, which weighs all of the wakes.
   claim if succeeds {
     result.findings.size == snapshot.moorings.size and every index, mooring in snapshot.moorings {
-      identical(result.findings[index], blame.investigate(mooring, result.wakes, snapshot.now))
+      identical(
+        result.findings[index],
+        blame.investigate(mooring, result.wakes, result.shore, snapshot.now),
+      )
     }
   }
 
@@ -44,8 +47,10 @@ pub fn Study.of(take snapshot: Snapshot) -> Study {
 
   if groundings.filter_map(found => found).min_by(found => found.time) is some(first) { fail first }
 
-  findings =
-    parallel.map(snapshot.moorings, mooring => blame.investigate(mooring, wakes, snapshot.now))
+  findings = parallel.map(
+    snapshot.moorings,
+    mooring => blame.investigate(mooring, wakes, shore, snapshot.now),
+  )
   Study { snapshot, shore, wakes, findings }
 }
 
@@ -60,7 +65,7 @@ pub proof fn no_boat_is_overlooked(given: Scene, now: F64, boat_index: Int, moor
   claim if Study.of(Snapshot.of(given, now)) returns study {
     finding = study.findings[mooring_index]
     identical(finding.mooring, mooring) and any kept in study.snapshot.boats {
-      height = height_at(mooring, wake.shed(kept, now), now)
+      height = height_at(mooring, wake.shed(kept, now), study.shore, now)
       is_boat_so_far(kept, boat, now)
         and (height < 5
           or (finding.worst() is some(worst)
