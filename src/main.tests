@@ -408,3 +408,54 @@ test "an island shelters its lee, and partly its shoulder" with scenarios {
       """
   })
 }
+
+test "a quay that lies along a bank echoes once, by its own reflect, in either order"
+    with scenarios {
+  var pieces: List<Piece> = [
+    block("Bank", (-400, -40), (400, -200), 0.3),
+    block("Quay", (0, -60), (120, -40), 1.0),
+  ]
+  if each(false, true) { pieces.reverse() }
+  source = reach([("Steps", -80.0, -39.8), ("Wall", 40.0, -39.8), ("Buoy", 40.0, -30.0)], pieces)
+  with_tool(() => {
+    expect findings(source) == """
+      Steps: rocked most by Belle
+        0.369 m  Belle, highest at 48 s
+
+      Wall: rocked most by Belle
+        0.592 m  Belle, highest at 74.4 s
+
+      Buoy: rocked most by Belle
+        0.361 m  Belle, highest at 67.7 s
+
+      """
+  })
+}
+
+fn canal() -> List<Piece> {
+  [
+    block("Mole", (-60, 20), (60, 24)),
+    block("North Wall", (-400, 55), (400, 80), 0.8),
+    block("South Wall", (-400, -80), (400, -25), 0.8),
+    block("West Bank", (-400, -30), (-252, 60)),
+  ]
+}
+
+test "echoes get behind a mole in a canal, where a barge can only lie alongside" with scenarios {
+  moorings: List<(Text, F64, F64)> = [("Lee", 0.0, 36.0), ("South Steps", -90.0, -22.0)]
+  barge = boat_json("Barge", [(0, -246, 30), (80, -246, 30)], 25)
+  alongside = barge.replace(`"course"`, `"heading": 0, "course"`)
+  with_tool(() => {
+    expect findings(reach(moorings, canal(), [alongside]), "--at 100") == """
+      Lee: rocked most by Belle
+        0.050 m  Belle, highest at 86.8 s
+
+      South Steps: rocked most by Belle
+        0.384 m  Belle, highest at 35.7 s
+
+      """
+    write_file("east.json", reach(moorings, canal(), [barge]))
+    expect run_command("east.json")
+      == refusal(`east.json: "Barge" runs aground on the land "West Bank" at 0 s`)
+  })
+}

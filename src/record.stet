@@ -2,7 +2,7 @@
 import ./course { Point }
 import ./shore { Shore }
 import ./wake { Wake }
-import ./waves { Band }
+import ./waves { Band, Train }
 
 // The waves that matter are several times slower than the shortest, so their crests are missed by
 // a few percent at most.
@@ -35,40 +35,55 @@ simd fn add_train(
   }
 }
 
-// Records from the boat's first wave up to `now`.
-pub fn measure(wake: Wake, shore: Shore, place: Point, now: F64) -> Record {
-  band = wake.band
+// A train only matters from when its longest waves arrive until its shortest have passed. Returns
+// those two ages, or none if it fades away first.
+fn passage(band: Band, distance_squared: F64) -> (F64, F64)? {
+  distance = (distance_squared + band.core * band.core).sqrt()
+  arrives = distance / band.fastest()
+  leaves = min(distance / band.slowest(), band.lifetime)
+  if arrives >= leaves { none } else { (arrives, leaves) }
+}
+
+// Adds a train as it comes over open water. It's no older than any that was added before.
+fn Record.add(edit self, train: Train, band: Band, place: Point, now: F64) {
+  distance_squared = (place - train.origin).length_squared()
+  (arrives, leaves) = passage(band, distance_squared) else return
   interval = band.shortest_period() / samples_per_shortest_period
-  var spells = List<Spell>()
-  for train in wake.trains {
-    // A train only matters from when its longest waves arrive until its shortest have passed.
-    distance_squared = (place - train.origin).length_squared()
-    distance = (distance_squared + band.core * band.core).sqrt()
-    arrives = distance / band.fastest()
-    leaves = min(distance / band.slowest(), band.lifetime)
-    if arrives >= leaves or train.born > now { continue }
-    if not shore.is_clear(train.origin, place) { continue }
-
-    if not (spells.last() is some(last) and train.born <= last.time_of(last.levels.size)) {
-      spells.push(Spell { start: train.born, interval, levels: [] })
-    }
-
-    edit spell = spells[spells.size - 1]
-    first = spell.count_by(min(train.born + arrives, now))
-    end = spell.count_by(min(train.born + leaves, now))
-    if end > spell.levels.size { spell.levels.grow_to(end, 0.0) }
-    first_age = F32(spell.time_of(first) - train.born)
-    add_train(
-      edit spell.levels[first..end],
-      band,
-      train.volume,
-      F32(distance_squared),
-      first_age,
-      F32(interval),
-    )
+  if not (@spells.last() is some(last) and train.born <= last.time_of(last.levels.size)) {
+    @spells.push(Spell { start: train.born, interval, levels: [] })
   }
 
-  Record { spells }
+  edit spell = @spells[@spells.size - 1]
+  first = spell.count_by(min(train.born + arrives, now))
+  end = spell.count_by(min(train.born + leaves, now))
+  if end > spell.levels.size { spell.levels.grow_to(end, 0.0) }
+  first_age = F32(spell.time_of(first) - train.born)
+  add_train(
+    edit spell.levels[first..end],
+    band,
+    train.volume,
+    F32(distance_squared),
+    first_age,
+    F32(interval),
+  )
+}
+
+// Records from the boat's first wave up to `now`, echoes included.
+pub fn measure(wake: Wake, shore: Shore, place: Point, now: F64) -> Record {
+  var record = Record { spells: [] }
+  for train in wake.trains {
+    // An echo has farther to come, so it's out of reach if the train is.
+    if train.born > now or passage(wake.band, (place - train.origin).length_squared()) is none {
+      continue
+    }
+
+    for route in shore.routes(train.origin, place) {
+      arrival = Train { ..train, origin: route.source, volume: train.volume * route.share }
+      record.add(arrival, wake.band, place, now)
+    }
+  }
+
+  record
 }
 
 // The highest and lowest levels, counting still water, and when the highest came.

@@ -1,5 +1,5 @@
 import vectors { vec2 }
-import ./helpers { boat, plain_level }
+import ./helpers { block, boat, plain_level }
 import ./wake { shed }
 
 fn passing(length: F64, now: F64) -> Wake {
@@ -63,4 +63,19 @@ test "the height runs from the highest crest to the lowest trough" {
   second = Spell { start: 50.0, interval: 0.5, levels: [0.0, 0.5, -0.1] }
   extremes = Record { spells: [first, second] }.extremes()
   expect (extremes.height_mm(), extremes.crest_time) == (750, 50.5)
+}
+
+test "beside a wall, a record is the boat's waves plus its mirror image's, times the reflect" (
+  x: u8,
+  y: u8,
+) {
+  (wake, place) = (passing(30.0, 60.0), vec2(F64(x), F64(y) / 4.0 - 19.9))
+  image = shed(boat("a", 30.0, [(0, 0, -40), (40, 200, -40)]), 60.0)
+  shore = Shore.of([block("Wall", (-900, -90), (900, -20), 0.8)])
+  [spell] = measure(wake, shore, place, 60.0).spells else panic("expected one spell")
+  for sample in 0..spell.levels.size by 7 {
+    time = spell.time_of(sample)
+    expected = plain_level(wake, place, time) + 0.8 * plain_level(image, place, time)
+    expect F64(spell.levels[sample]).is_near(expected, 1e-4)
+  }
 }
