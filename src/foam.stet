@@ -1,8 +1,11 @@
 // The churned water that trails behind a hull. It shows where a boat went, and makes no waves.
 import shading { Rgb, exp, random, smoothstep, srgb }
 import vectors { vec2 }
+import ./beam { Beam }
 import ./course { Point }
 import ./frame { Frame }
+import ./shore { Shore }
+import ./stretch { Stretch }
 import ./wake { Wake }
 import ./water { blend }
 import ./waves { positive_part }
@@ -38,9 +41,9 @@ fn whole(x: F64) -> Int {
 }
 
 // Each hollow that the boat leaves is a patch that widens and thins. A fresh trail is about 1
-// thick.
-fn thickness_of_row(wake: Wake, now: F64, frame: Frame, row: Int) -> List<F32> {
-  var thickness = List.filled(frame.width, F32(0))
+// thick. A patch doesn't spread past land.
+fn thickness_of_row(wake: Wake, shore: Shore, now: F64, frame: Frame, row: Int) -> List<F32> {
+  var thickness = List.filled(frame.width, F32(0)), lit = List<Stretch>()
   length = wake.hull.length
   for train in wake.live_trains(now) {
     life_spent = (now - train.born) / (wake.band.lifetime * life_share)
@@ -51,21 +54,26 @@ fn thickness_of_row(wake: Wake, now: F64, frame: Frame, row: Int) -> List<F32> {
 
     amount = F32(-train.volume * 26.0 / (length * radius * radius) * (1.0 - life_spent).powi(2))
     (first, end) = frame.columns_near(train.origin, 3.0 * radius)
-    for column in first..end {
-      offset = (frame.place_of(column, row) - train.origin) * (1.0 / radius)
-      thickness[column] += amount * exp(F32(-offset.length_squared()))
-    }
+
+    // The patch is square, and its last column may be up to a pixel farther out.
+    beam = Beam.direct(shore, train.origin, 4.5 * radius + frame.pixel)
+    beam.each_run(frame, row, first, end, edit lit, (from, to) => {
+      for column in from..to {
+        offset = (frame.place_of(column, row) - train.origin) * (1.0 / radius)
+        thickness[column] += amount * exp(F32(-offset.length_squared()))
+      }
+    })
   }
 
   thickness
 }
 
-pub fn paint(edit colors: [Rgb], wake: Wake, now: F64, frame: Frame, row: Int) {
+pub fn paint(edit colors: [Rgb], wake: Wake, shore: Shore, now: F64, frame: Frame, row: Int) {
   fleck = max(wake.hull.length / 90.0, frame.pixel)
 
   // Close up, the flecks fray into froth, which fades out as it gets too fine for the pixels.
   froth = 0.3 * smoothstep(1.5, 3.5, F32(fleck / frame.pixel))
-  for column, thickness in thickness_of_row(wake, now, frame, row) {
+  for column, thickness in thickness_of_row(wake, shore, now, frame, row) {
     if thickness == 0.0 { continue }
     place = frame.place_of(column, row)
     var mottle = 0.5 + 0.5 * grain(place, 1.3 * fleck) + 0.4 * grain(place, 4.1 * fleck)

@@ -8,7 +8,7 @@ import ./wake { shed }
 fn foam_in(wake: Wake, now: F64, frame: Frame) -> List<List<F64>> {
   List.filled_by(frame.height, row => {
     var colors = List.filled(frame.width, black)
-    paint(edit colors, wake, now, frame, row)
+    paint(edit colors, wake, Shore {}, now, frame, row)
     colors.map(color => F64(color.g).sqrt())
   })
 }

@@ -1,6 +1,6 @@
-import ./course { Point }
-import ./helpers { block, boat, piece, study_of }
-import ./scene { Mooring }
+import ./course { Point, Waypoint }
+import ./helpers { Siting, block, boat, piece, study_of }
+import ./scene { Boat, Mooring }
 
 // Returns the pixel at a place, in a picture with 1 m pixels.
 fn pixel_at(study: Study, x: F64, y: F64) -> List<u8> {
@@ -66,4 +66,36 @@ test "land is under hulls and buoys, and doesn't widen the view" {
   expect pixel_at(study, 2.0, -15.0) == pixel_at(northbound(20.0), 2.0, -15.0)
   study.snapshot.moorings.push(Mooring { name: "Dock", x: 0.8, y: 9.0 })
   expect pixel_at(study, 1.6, 9.0) == [0xff, 0x8a, 0x2a]
+}
+
+test "water that's shut off looks as if there were no boat, and so does the land" (siting: Siting) {
+  // Foam spreads farther than this barrier, whose pieces only just touch.
+  barrier = [
+    block("West", (-900, 5), (-20, 6), 1.0),
+    piece("Middle", [(-20, 5), (10, 6), (-20, 6)], 0.5),
+    piece("East", [(10, 5), (900, 5), (900, 7), (10, 7)]),
+    block("Beyond", (-900, 20), (900, 30), 1.0),
+  ].map(given => siting.piece(given))
+  course = [(0.0, -40.0), (16.0, 40.0)].map(((time, x)) => {
+    Waypoint { time, x: siting.place(x, 0.0).x, y: siting.place(x, 0.0).y }
+  })
+
+  frame = Frame { center: siting.place(0.0, 0.0), pixel: 2.0, width: 31, height: 31 }
+  busy = paint(study_of([Boat { name: "a", length: 30.0, course }], 16.0, barrier), frame).bytes
+  still = paint(study_of([], 16.0, barrier), frame).bytes
+  north = siting.place(0.0, 1.0) - frame.center
+  for at in 0..31 * 31 {
+    if (frame.place_of(at % 31, at / 31) - frame.center).dot(north) >= 6.0 {
+      expect busy[3 * at..3 * at + 3] == still[3 * at..3 * at + 3]
+    }
+  }
+
+  expect busy != still
+}
+
+test "a beach that's out of the way changes no pixel" {
+  boats = [boat("a", 30.0, [(0, 0, -100), (20, 0, 0)])]
+  frame = Frame.of(northbound(20.0), 30, 40)
+  expect paint(study_of(boats, 20.0, [block("a", (200, -900), (900, 900))]), frame)
+    == paint(northbound(20.0), frame)
 }

@@ -1,8 +1,12 @@
-// Adds up the slopes of every train along one row of the picture. Most of a run is spent here.
+// Adds up the slopes of every train along the rows of the picture. Most of a run is spent here.
 import math { pi }
+import parallel
+import ./beam { Beam }
 import ./frame { Frame }
+import ./shore { Shore }
+import ./stretch { Stretch }
 import ./wake { Wake }
-import ./waves { Rings, positive_part }
+import ./waves { Band, Rings, Train, positive_part }
 
 // For each pixel, how much the water rises per meter toward the east and toward the north.
 pub data Slopes { east: List<F32>, north: List<F32> }
@@ -31,27 +35,76 @@ simd fn add_rings(
   }
 }
 
+fn Slopes.flat(frame: Frame) -> Slopes {
+  Slopes { east: List.filled(frame.width, F32(0)), north: List.filled(frame.width, F32(0)) }
+}
+
+// Returns the first of a row's columns that a train has had time to reach, and the one after the
+// last.
+fn columns_reached(train: Train, band: Band, now: F64, frame: Frame, row: Int) -> (Int, Int)? {
+  reach = band.fastest() * (now - train.born)
+  north_of_origin = frame.place_of(0, row).y - train.origin.y
+  if north_of_origin.abs() >= reach { return none }
+  frame.columns_near(train.origin, (reach * reach - north_of_origin * north_of_origin).sqrt())
+}
+
+fn Slopes.add(
+  edit self,
+  train: Train,
+  band: Band,
+  now: F64,
+  frame: Frame,
+  row: Int,
+  first: Int,
+  end: Int,
+) {
+  offset = frame.place_of(first, row) - train.origin
+  add_rings(
+    edit @east[first..end],
+    edit @north[first..end],
+    band.rings(train.volume, F32(now - train.born)),
+    F32(offset.x),
+    F32(offset.y),
+    F32(frame.pixel),
+  )
+}
+
+// This is for open water, where nothing has to be worked out for a train before its rows are.
 pub fn slopes_of_row(wakes: [Wake], now: F64, frame: Frame, row: Int) -> Slopes {
-  var east = List.filled(frame.width, F32(0)), north = List.filled(frame.width, F32(0))
+  var slopes = Slopes.flat(frame)
   for wake in wakes {
     for train in wake.live_trains(now) {
-      age = now - train.born
-      reach = wake.band.fastest() * age
-      north_of_origin = frame.place_of(0, row).y - train.origin.y
-      if north_of_origin.abs() >= reach { continue }
-
-      half_chord = (reach * reach - north_of_origin * north_of_origin).sqrt()
-      (first, end) = frame.columns_near(train.origin, half_chord)
-      add_rings(
-        edit east[first..end],
-        edit north[first..end],
-        wake.band.rings(train.volume, F32(age)),
-        F32(frame.place_of(first, row).x - train.origin.x),
-        F32(north_of_origin),
-        F32(frame.pixel),
-      )
+      (first, end) = columns_reached(train, wake.band, now, frame, row) else continue
+      slopes.add(train, wake.band, now, frame, row, first, end)
     }
   }
 
-  Slopes { east, north }
+  slopes
+}
+
+// The beams of this many trains are kept at once, and serve every row.
+const batch_size = 64
+
+// Returns the slopes of every row. Each row adds its trains in order, however many cores there are.
+pub fn slopes_among_land(wakes: [Wake], shore: Shore, now: F64, frame: Frame) -> List<Slopes> {
+  var rows = List.filled(frame.height, Slopes.flat(frame))
+  for wake in wakes {
+    for batch in wake.live_trains(now).chunks(batch_size) {
+      beams = parallel.map(batch, train => {
+        Beam.direct(shore, train.origin, wake.band.fastest() * (now - train.born))
+      })
+
+      rows.parallel_chunks(1, (row, edit part) => {
+        var lit = List<Stretch>()
+        for index, train in batch {
+          (first, end) = columns_reached(train, wake.band, now, frame, row) else continue
+          beams[index].each_run(frame, row, first, end, edit lit, (from, to) => {
+            part[0].add(train, wake.band, now, frame, row, from, to)
+          })
+        }
+      })
+    }
+  }
+
+  rows
 }
