@@ -1,4 +1,4 @@
-import ./helpers { piece }
+import ./helpers { Siting, block, piece }
 import ./land { Piece }
 
 // On so small a grid, sides often cross, meet, lie along each other and line up with the source.
@@ -38,4 +38,44 @@ test "a direct beam has just the pixels that a clear line leads to, even along s
       .filled_by(21, n => n)
       .filter(column => shore.is_clear(origin, frame.place_of(column, row)))
   }
+}
+
+// Each pixel is reached by the routes that a mooring there would be, in the same order.
+fn expect_same_routes(shore: Shore, origin: Point, frame: Frame, reach: F64) {
+  beams = all_from(shore, origin, reach)
+  for row in 0..frame.height {
+    var found = List.filled(frame.width, List<Route>())
+    for each_beam in beams {
+      for column in each_beam.columns(frame, row) { found[column].push(each_beam.route) }
+    }
+
+    for column, routes in found {
+      place = frame.place_of(column, row)
+      expect routes.filter(route => (place - route.source).length() < reach)
+        == shore.routes(origin, place).filter(route => (place - route.source).length() < reach)
+    }
+  }
+}
+
+test "the beams give each pixel the routes that a mooring there has, among any land" (
+  triangles: Triangles,
+  x: Step,
+  y: Step,
+  siting: Siting,
+  is_young: Bool,
+) {
+  // The two judge an echo's edge a standoff apart, so the pixels are kept off the land's grid.
+  origin = siting.place(10.0 * F64(x) + 2.0.sqrt(), 10.0 * F64(y) + 3.0.sqrt())
+  frame = Frame { center: siting.place(0.31, 0.17), pixel: 50.0.sqrt(), width: 15, height: 15 }
+  pieces = pieces_of(triangles).map(given => siting.piece(given))
+  shore = Shore.of(pieces.filter(given => not land.is_within(given.sides(), origin, 0.01)))
+  expect_same_routes(shore, origin, frame, if is_young { 40.0 } else { 1000.0 })
+}
+
+test "pixels that are straight out from where two walls meet get one echo, by the larger reflect" {
+  (first, second) = each((0.3, 0.8), (0.8, 0.3), (0.5, 0.5))
+  frame = Frame { center: vec2(0.0, 0.0), pixel: 1.0, width: 9, height: 9 }
+  east = [block("a", (9, -50), (20, 0), first), block("b", (9, 0), (20, 50), second)]
+  north = [block("a", (-50, 9), (0, 20), first), block("b", (0, 9), (50, 20), second)]
+  expect_same_routes(Shore.of(each(east, north)), vec2(0.0, 0.0), frame, 1000.0)
 }

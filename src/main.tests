@@ -459,3 +459,16 @@ test "echoes get behind a mole in a canal, where a barge can only lie alongside"
       == refusal(`east.json: "Barge" runs aground on the land "West Bank" at 0 s`)
   })
 }
+
+test "reordering the land changes no byte, and nor does turning its outlines around"
+    with scenarios {
+  pieces = canal() + [block("Quay", (0, -40), (60, -25), 0.8)]
+  turned = pieces.map(given => Piece { ..given, outline: given.outline.reversed() })
+  other = each(pieces.reversed(), pieces[2..] + pieces[..2], turned)
+  source = scene_with([boat_json("Ark", [(0, 0, -10), (12, 50, -10)])], ("Dock", 20, -20))
+  with_tool(() => {
+    expected = draw(with_land(source, pieces), "", "out.svg")
+    expect draw(with_land(source, other), "", "out.svg") == expected
+    expect draw(source, "", "out.svg").0 != expected.0
+  })
+}

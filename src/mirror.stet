@@ -22,6 +22,10 @@ pub fn Mirror.local(self, place: Point) -> Point {
 
 pub fn Mirror.place_of(self, local: Point) -> Point { @origin + local.rotate(@along) }
 
+pub fn Mirror.line(self) -> Segment {
+  Segment { from: @place_of(vec2(@stretch.start, 0.0)), to: @place_of(vec2(@stretch.end, 0.0)) }
+}
+
 pub fn Mirror.image_of(self, place: Point) -> Point {
   place - @along.perpendicular() * (2.0 * @local(place).y)
 }
@@ -47,8 +51,7 @@ fn Mirror.shared_with(self, other: Mirror) -> Stretch? {
     return none
   }
 
-  first = @local(other.place_of(vec2(other.stretch.start, 0.0)))
-  last = @local(other.place_of(vec2(other.stretch.end, 0.0)))
+  (first, last) = (@local(other.line().from), @local(other.line().to))
   if min(first.y, last.y) > standoff or max(first.y, last.y) < -standoff { return none }
 
   // It may come near for only part of its length.

@@ -1,7 +1,7 @@
 // Adds up the slopes of every train along the rows of the picture. Most of a run is spent here.
 import math { pi }
 import parallel
-import ./beam { Beam }
+import ./beam
 import ./frame { Frame }
 import ./shore { Shore }
 import ./stretch { Stretch }
@@ -91,16 +91,19 @@ pub fn slopes_among_land(wakes: [Wake], shore: Shore, now: F64, frame: Frame) ->
   for wake in wakes {
     for batch in wake.live_trains(now).chunks(batch_size) {
       beams = parallel.map(batch, train => {
-        Beam.direct(shore, train.origin, wake.band.fastest() * (now - train.born))
+        beam.all_from(shore, train.origin, wake.band.fastest() * (now - train.born))
       })
 
       rows.parallel_chunks(1, (row, edit part) => {
         var lit = List<Stretch>()
         for index, train in batch {
-          (first, end) = columns_reached(train, wake.band, now, frame, row) else continue
-          beams[index].each_run(frame, row, first, end, edit lit, (from, to) => {
-            part[0].add(train, wake.band, now, frame, row, from, to)
-          })
+          for each_beam in beams[index] {
+            arrival = each_beam.route.carry(train)
+            (first, end) = columns_reached(arrival, wake.band, now, frame, row) else continue
+            each_beam.each_run(frame, row, first, end, edit lit, (from, to) => {
+              part[0].add(arrival, wake.band, now, frame, row, from, to)
+            })
+          }
         }
       })
     }

@@ -1,5 +1,5 @@
 import vectors { vec2 }
-import ./helpers { boat, plain_level }
+import ./helpers { block, boat, plain_level }
 import ./wake { shed }
 
 fn turning(name: Str, east: Int) -> Wake {
@@ -55,5 +55,20 @@ test "the wakes of two boats add up" {
   both = slopes_of_row([turning("a", 0), turning("b", 17)], 40.0, frame, 0)
   for column in 0..frame.width {
     expect both.east[column].is_near(first.east[column] + second.east[column], 1e-5)
+  }
+}
+
+test "beside a quay, a wake is crossed by its mirror image's, times the reflect" {
+  frame = Frame { center: vec2(60.0, -10.0), pixel: 2.0, width: 37, height: 14 }
+  passing = [0, -40].map(y => shed(boat("a", 30.0, [(0, 0, y), (30, 150, y)]), 30.0))
+  shore = Shore.of([block("Quay", (-900, -90), (900, -20), 0.8)])
+  for row, slopes in slopes_among_land(passing[..1], shore, 30.0, frame) {
+    direct = slopes_of_row(passing[..1], 30.0, frame, row)
+    echo = slopes_of_row(passing[1..], 30.0, frame, row)
+    wet = F32(Int(frame.place_of(0, row).y > -20.0))
+    for at in 0..frame.width {
+      expect slopes.east[at].is_near(wet * (direct.east[at] + 0.8 * echo.east[at]), 1e-5)
+      expect slopes.north[at].is_near(wet * (direct.north[at] + 0.8 * echo.north[at]), 1e-5)
+    }
   }
 }
