@@ -78,7 +78,8 @@ pub fn measure(wake: Wake, shore: Shore, place: Point, now: F64) -> Record {
     }
 
     for route in shore.routes(train.origin, place) {
-      record.add(route.carry(train), wake.band, place, now)
+      arrival = Train { ..train, origin: route.source, volume: train.volume * route.share }
+      record.add(arrival, wake.band, place, now)
     }
   }
 

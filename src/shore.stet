@@ -3,7 +3,6 @@ import ./course { Point }
 import ./land { Piece }
 import ./mirror { Mirror, mirrors_of }
 import ./segment { Segment }
-import ./waves { Train }
 
 // Each side has land on its left. Pieces may overlap, so it may have land on its right too.
 pub data Shore { sides: List<Segment> = [], mirrors: List<Mirror> = [] }
@@ -20,10 +19,6 @@ pub fn Shore.is_clear(self, from: Point, to: Point) -> Bool {
 
 // A train arrives as it would over open water from `source`, times `share`.
 pub data Route { source: Point, share: F64 }
-
-pub fn Route.carry(self, train: Train) -> Train {
-  Train { ..train, origin: @source, volume: train.volume * @share }
-}
 
 // Returns each way that a train gets from where it was shed to a place, directly or by one bounce.
 pub fn Shore.routes(self, origin: Point, place: Point) -> List<Route> {

@@ -2,6 +2,7 @@
 import math { pi }
 import parallel
 import ./beam
+import ./course { Point }
 import ./frame { Frame }
 import ./shore { Shore }
 import ./stretch { Stretch }
@@ -50,21 +51,20 @@ fn columns_reached(train: Train, band: Band, now: F64, frame: Frame, row: Int) -
 
 fn Slopes.add(
   edit self,
-  train: Train,
-  band: Band,
-  now: F64,
+  rings: Rings,
+  origin: Point,
   frame: Frame,
   row: Int,
   first: Int,
   end: Int,
 ) {
-  offset = frame.place_of(first, row) - train.origin
+  offset = (frame.place_of(first, row) - origin).to_f32()
   add_rings(
     edit @east[first..end],
     edit @north[first..end],
-    band.rings(train.volume, F32(now - train.born)),
-    F32(offset.x),
-    F32(offset.y),
+    rings,
+    offset.x,
+    offset.y,
     F32(frame.pixel),
   )
 }
@@ -75,7 +75,8 @@ pub fn slopes_of_row(wakes: [Wake], now: F64, frame: Frame, row: Int) -> Slopes 
   for wake in wakes {
     for train in wake.live_trains(now) {
       (first, end) = columns_reached(train, wake.band, now, frame, row) else continue
-      slopes.add(train, wake.band, now, frame, row, first, end)
+      rings = wake.band.rings(train.volume, F32(now - train.born))
+      slopes.add(rings, train.origin, frame, row, first, end)
     }
   }
 
@@ -97,11 +98,13 @@ pub fn slopes_among_land(wakes: [Wake], shore: Shore, now: F64, frame: Frame) ->
       rows.parallel_chunks(1, (row, edit part) => {
         var lit = List<Stretch>()
         for index, train in batch {
+          // An echo has farther to go, so it can't have reached any other columns.
+          (first, end) = columns_reached(train, wake.band, now, frame, row) else continue
+          rings = wake.band.rings(train.volume, F32(now - train.born))
           for each_beam in beams[index] {
-            arrival = each_beam.route.carry(train)
-            (first, end) = columns_reached(arrival, wake.band, now, frame, row) else continue
+            arriving = Rings { ..rings, strength: rings.strength * F32(each_beam.route.share) }
             each_beam.each_run(frame, row, first, end, edit lit, (from, to) => {
-              part[0].add(arrival, wake.band, now, frame, row, from, to)
+              part[0].add(arriving, each_beam.route.source, frame, row, from, to)
             })
           }
         }
