@@ -75,9 +75,8 @@ fn Vicinity.of(hull: Hull, shore: Shore) -> Vicinity {
   Vicinity { center: hull.bow, sides }
 }
 
-fn Vicinity.touch_in_step(edit self, from: Pose, to: Pose, leg: Leg, shore: Shore) -> Touch? {
-  if (from.hull.bow - @center).length() > from.hull.length { self = Vicinity.of(from.hull, shore) }
-  touch_between(from, to, from, leg, @sides)
+fn Vicinity.keep_up(edit self, hull: Hull, shore: Shore) {
+  if (hull.bow - @center).length() > hull.length { self = Vicinity.of(hull, shore) }
 }
 
 // At each time up to now, this has the hull just as `wake.shed` would leave it then.
@@ -98,14 +97,22 @@ fn touch_on_course(boat: Boat, shore: Shore, now: F64) -> Touch? {
     for step in 0..count {
       (born, step_end) = wake.times_of_step(leg, step, count)
       if step_end > now { break }
-      next = pose.sailed_to(leg, born).sailed_to(leg, step_end)
-      if vicinity.touch_in_step(pose, next, leg, shore) is some(touch) { return touch }
+
+      // The halves are searched apart, so that the very places where trains are shed are tried.
+      midway = pose.sailed_to(leg, born)
+      next = midway.sailed_to(leg, step_end)
+      for (from, to) in [(pose, midway), (midway, next)] {
+        if touch_between(from, to, pose, leg, vicinity.sides) is some(touch) { return touch }
+      }
+
       pose = copy next
+      vicinity.keep_up(pose.hull, shore)
     }
 
     last = pose.sailed_to(leg, min(now, leg.to.time))
-    if vicinity.touch_in_step(pose, last, leg, shore) is some(touch) { return touch }
+    if touch_between(pose, last, pose, leg, vicinity.sides) is some(touch) { return touch }
     pose = copy last
+    vicinity.keep_up(pose.hull, shore)
   }
 
   none

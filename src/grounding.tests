@@ -143,3 +143,19 @@ test "a wall only grounds a boat that's drawn within 5 mm of it" (moves: Moves) 
       .any(hull => max(hull.bow.y, hull.stern().y) > farthest + 0.005)
   }
 }
+
+test "no train is shed from land, even by a boat that creeps around a tight turn" (
+  moves: Moves,
+  pick: u16,
+) {
+  // Each of these legs is one step, and shorter than a 30 m hull is taken to slide straight over.
+  waypoints = [(0.0, 0.0, 0.0), (0.01, 0.01, 0.0), (0.02, 0.01, 0.01)].map(
+    ((time, x, y)) => Waypoint { time, x, y }
+  )
+  for given in [wanderer(moves), Boat { name: "a", length: 30.0, course: waypoints }] {
+    trains = wake.shed(given, 1e4).trains
+    if trains.is_empty() { continue }
+    train = trains[Int(pick) % trains.size]
+    expect aground([given], [speck(train.origin)], 1e4) is some(found) and found.time <= train.born
+  }
+}
