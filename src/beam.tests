@@ -1,19 +1,5 @@
-import ./helpers { Siting, block, piece }
-import ./land { Piece }
-
-// On so small a grid, sides often cross, meet, lie along each other and line up with the source.
-type Step = Int where -4 <= it <= 4
-data Triangle { corners: [(Step, Step); 3], tenths: u8 }
-type Triangles = List<Triangle> where it.size <= 6
-
-fn pieces_of(triangles: [Triangle]) -> List<Piece> {
-  triangles
-    .map(given => {
-      corners = given.corners.map(((x, y)) => (10 * Int(x), 10 * Int(y)))
-      piece("a", corners, F64((given.tenths % 11 + 5) % 11) / 10.0)
-    })
-    .filter(given => given.has_three_corners() and not given.meets_itself())
-}
+import ./helpers { Siting, Step, Triangles, block, pieces_of }
+import ./land
 
 fn Beam.columns(self, frame: Frame, row: Int) -> List<Int> {
   var columns = List<Int>(), lit = List<Stretch>()

@@ -33,6 +33,20 @@ pub fn Siting.piece(self, given: Piece) -> Piece {
   Piece { ..given, outline: places.map(place => Corner { x: place.x, y: place.y }) }
 }
 
+// On so small a grid, sides often cross, meet, lie along each other and line up with a source.
+pub type Step = Int where -4 <= it <= 4
+pub data Triangle { corners: [(Step, Step); 3], tenths: u8 }
+pub type Triangles = List<Triangle> where it.size <= 6
+
+pub fn pieces_of(triangles: [Triangle]) -> List<Piece> {
+  triangles
+    .map(given => {
+      corners = given.corners.map(((x, y)) => (10 * Int(x), 10 * Int(y)))
+      piece("a", corners, F64((given.tenths % 11 + 5) % 11) / 10.0)
+    })
+    .filter(given => given.has_three_corners() and not given.meets_itself())
+}
+
 pub fn study_of(boats: [Boat], now: F64, land: [Piece] = []) -> Study {
   Study.of(Snapshot.of(Scene { sun: Sun { azimuth: 300.0 }, boats, land, view: none }, now))
 }

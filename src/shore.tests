@@ -1,4 +1,4 @@
-import ./helpers { Siting, block, piece }
+import ./helpers { Siting, Step, Triangles, block, piece, pieces_of }
 import ./land { Corner }
 
 test "a way that only grazes a corner or a side isn't clear, on any map" (siting: Siting) {
@@ -73,4 +73,86 @@ test "no echo slips under a point of land that only just touches a wall" (siting
     piece("Point", [(0, 0), (1, 90), (-1, 90)], 1.0),
   ]
   expect shares(pieces, siting, (-10, each(1, 10)), (10, each(1, 10))).is_empty()
+}
+
+// Returns how far along the line from a to b it meets the one from c to d, and how far along that.
+fn meeting(a: Point, b: Point, c: Point, d: Point) -> (F64, F64) {
+  across = (b - a).cross(d - c)
+  ((c - a).cross(d - c) / across, (c - a).cross(b - a) / across)
+}
+
+// The plain version of the routes, from the outlines as they're written. It's only for places that
+// aren't in line with any corner.
+fn plain_routes(pieces: [Piece], origin: Point, place: Point) -> List<Route> {
+  sides = pieces.flat_map(given => {
+    corners = given.outline.map(corner => Point { x: corner.x, y: corner.y })
+    List.filled_by(corners.size, n => (corners[n], corners[(n + 1) % corners.size], given.reflect))
+  })
+
+  var ways: List<(Route, List<Point>)> = [(Route { source: origin, share: 1.0 }, [origin, place])]
+  for (a, b, reflect) in sides.sorted_by(side => -side.2) {
+    foot = a.mix(b, (origin - a).dot(b - a) / (b - a).length_squared())
+    image = foot * 2.0 - origin
+    (on_side, on_way) = meeting(a, b, image, place)
+    has_bounced = ways.any(((route, _)) => (route.source - image).length() < 1e-6)
+    if reflect > 0.0 and 0.0 <= on_side <= 1.0 and 0.0 < on_way < 1.0 and not has_bounced {
+      ways.push((Route { source: image, share: reflect }, [origin, a.mix(b, on_side), place]))
+    }
+  }
+
+  ways
+    .filter(((_, stops)) => {
+      every leg in 1..stops.size {
+        sides.all(((a, b, _)) => {
+          (on_side, on_way) = meeting(a, b, stops[leg - 1], stops[leg])
+          not (0.0 <= on_side <= 1.0 and 1e-9 < on_way < 1.0 - 1e-9)
+        })
+      }
+    })
+    .map(((route, _)) => route)
+}
+
+fn off_grid(at: (Step, Step), east: F64, north: F64) -> Point {
+  Point { x: 10.0 * F64(at.0) + east.sqrt(), y: 10.0 * F64(at.1) + north.sqrt() }
+}
+
+test "the routes agree with the plain version, among any land" (
+  triangles: Triangles,
+  from: (Step, Step),
+  to: (Step, Step),
+  siting: Siting,
+) {
+  (origin, place) = (off_grid(from, 2.0, 3.0), off_grid(to, 29.0, 53.0))
+  pieces = pieces_of(triangles)
+    .filter(given => not [origin, place].any(at => land.is_within(given.sides(), at, 0.01)))
+  routes = Shore.of(pieces.map(given => siting.piece(given)))
+    .routes(siting.place(origin.x, origin.y), siting.place(place.x, place.y))
+  expected = plain_routes(pieces, origin, place)
+  expect routes.size == expected.size
+  for plain in expected {
+    source = siting.place(plain.source.x, plain.source.y)
+    expect routes.any(
+      route => route.share == plain.share and (route.source - source).length() < 1e-5
+    )
+  }
+}
+
+test "nothing gets into a pool whose walls only touch at their corners, whatever else is about" (
+  triangles: Triangles,
+  from: (Step, Step),
+  to: (Step, Step),
+  siting: Siting,
+) {
+  walls = [
+    block("North", (-5, 5), (5, 6), 1.0),
+    block("South", (-5, -6), (5, -5), 1.0),
+    block("East", (5, -5), (6, 5), 0.5),
+    block("West", (-6, -5), (-5, 5)),
+  ]
+  if from != (0, 0) {
+    outside = (10 * from.0, 10 * from.1)
+    inside = (Int(to.0), Int(to.1))
+    expect shares(pieces_of(triangles) + walls, siting, outside, inside).is_empty()
+    expect shares(pieces_of(triangles) + walls, siting, inside, outside).is_empty()
+  }
 }
