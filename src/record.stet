@@ -70,6 +70,11 @@ fn Record.add(edit self, train: Train, band: Band, place: Point, now: F64) {
 
 // Records from the boat's first wave up to `now`, echoes included.
 pub fn measure(wake: Wake, shore: Shore, place: Point, now: F64) -> Record {
+  // A place that land shuts off from wherever the boat shed a train gets nothing from it.
+  claim if wake.trains.all(train => shore.shuts_off(train.origin, place)) {
+    result.spells.is_empty()
+  }
+
   var record = Record { spells: [] }
   for train in wake.trains {
     // An echo has farther to come, so it's out of reach if the train is.

@@ -8,6 +8,13 @@ import ./segment { Segment }
 pub data Shore { sides: List<Segment> = [], mirrors: List<Mirror> = [] }
 
 pub fn Shore.of(pieces: [Piece]) -> Shore {
+  // No side is left out, so none can be passed through.
+  claim every piece in pieces {
+    every side in piece.sides() {
+      any kept in result.sides { identical(kept, side) }
+    }
+  }
+
   Shore { sides: pieces.flat_map(piece => piece.sides()), mirrors: mirrors_of(pieces) }
 }
 
@@ -20,8 +27,50 @@ pub fn Shore.is_clear(self, from: Point, to: Point) -> Bool {
 // A train arrives as it would over open water from `source`, times `share`.
 pub data Route { source: Point, share: F64 }
 
+spec fn Shore.is_open(self, from: Point, to: Point) -> Bool {
+  every side in @sides { not side.touches(Segment { from, to }) }
+}
+
+spec fn Shore.is_open_by(self, from: Point, turn: Point, to: Point) -> Bool {
+  @is_open(from, turn) and @is_open(turn, to)
+}
+
+// Every way between the two touches a side, whether it's straight or turns once, anywhere at all.
+pub spec fn Shore.shuts_off(self, from: Point, to: Point) -> Bool {
+  not @is_open(from, to) and every turn: Point { not @is_open_by(from, turn, to) }
+}
+
+spec fn Shore.echoes_by(self, mirror: Mirror, origin: Point, place: Point) -> Bool {
+  mirror.bounce(origin, place) is some(turn) and @is_open_by(origin, turn, place)
+}
+
+spec fn Route.is_echo(self, mirror: Mirror, origin: Point) -> Bool {
+  identical(@source, mirror.image_of(origin)) and identical(@share, mirror.reflect)
+}
+
 // Returns each way that a train gets from where it was shed to a place, directly or by one bounce.
 pub fn Shore.routes(self, origin: Point, place: Point) -> List<Route> {
+  claim if @shuts_off(origin, place) { result.is_empty() }
+
+  // Each route is the straight one or an echo, whose way touches no side.
+  claim every route in result {
+    (@is_open(origin, place) and identical(route.source, origin) and route.share == 1.0)
+      or any mirror in @mirrors {
+        @echoes_by(mirror, origin, place) and route.is_echo(mirror, origin)
+      }
+  }
+
+  // Every such way is a route.
+  claim if @is_open(origin, place) {
+    result.first() is some(route) and identical(route.source, origin) and route.share == 1.0
+  }
+
+  claim every mirror in @mirrors {
+    if @echoes_by(mirror, origin, place) {
+      any route in result { route.is_echo(mirror, origin) }
+    }
+  }
+
   var routes = List<Route>()
   if @is_clear(origin, place) { routes.push(Route { source: origin, share: 1.0 }) }
   for mirror in @mirrors {

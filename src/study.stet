@@ -29,6 +29,15 @@ pub fn Study.of(take snapshot: Snapshot) -> Study {
     }
   }
 
+  // So no hull is drawn with its keel on a side of any piece.
+  claim if succeeds {
+    every wake in result.wakes {
+      every piece in snapshot.land {
+        every side in piece.sides() { not side.touches(grounding.keel_of(wake.hull)) }
+      }
+    }
+  }
+
   // Every mooring has its finding, which weighs all of the wakes.
   claim if succeeds {
     result.findings.size == snapshot.moorings.size and every index, mooring in snapshot.moorings {
