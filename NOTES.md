@@ -23,7 +23,7 @@
 - Heights are compared in whole millimeters, as they're printed. In a tie, the name that sorts first is blamed, and the report names the others as tied.
 - The water is deep and still, right up to the shore. Only land shelters or reflects, and hulls don't.
 - Foam is sheltered as waves are, and doesn't bounce. Hulls, their shadows and buoys are drawn whole, over any land.
-- Lines within a micrometer of each other touch. A corner that's written twice in a row counts once.
+- A corner that's written twice in a row counts once.
 - A mistake in the land, or a mooring that's too near it, is refused whatever the moment shown. If several boats have run aground, the first to touch is named.
 - A boat appears at its first waypoint's time, already under way, and stays at its last waypoint afterward. Starting, stopping and sudden changes of speed send out rings.
 - A boat that reverses goes astern until its hull swings around. It keeps its heading for as long as its track is within 1 degree of dead astern. That's measured from the hull as it lies, so small bends add up, and a hull that's swinging around pauses if its track curves through dead astern.
