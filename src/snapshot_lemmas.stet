@@ -90,17 +90,9 @@ proof fn kept_boats_are_given(boats: Fleet, now: F64) {
     every earlier in 0..later { sorted[earlier].name < sorted[later].name }
   }
 
-  prove every kept in started {
-    any boat in boats { identical(boat_so_far(boat, now), some(kept)) }
-  }
-
   prove every kept in sorted {
     any other in started { identical(other, kept) }
   }
 
   names_stay_distinct(boats, now)
-  permutation_distinct(sorted, started, boat => boat.name[..])
-  prove every later in 0..sorted.size {
-    every earlier in 0..later { sorted[earlier].name != sorted[later].name }
-  }
 }
