@@ -69,8 +69,10 @@ fn Beam.add_echoes(self, edit echoes: List<Beam>, mirror: Mirror, sides: [Segmen
   height = source.y - standoff
   if height <= 0.0 { return }
 
+  // They're the rays that were heading for the mirror itself.
+  (start, end) = (mirror.stretch.start - source.x, mirror.stretch.end - source.x)
   var lit: List<Stretch> = [
-    Stretch { start: mirror.stretch.start - source.x, end: mirror.stretch.end - source.x },
+    Stretch { start: start * height / source.y, end: end * height / source.y },
   ]
   unturn = vec2(mirror.along.x, -mirror.along.y)
   for side in @blockers {

@@ -65,3 +65,9 @@ test "pixels that are straight out from where two walls meet get one echo, by th
   north = [block("a", (-50, 9), (0, 20), first), block("b", (0, 9), (50, 20), second)]
   expect_same_routes(Shore.of(each(east, north)), vec2(0.0, 0.0), frame, 1000.0)
 }
+
+test "an echo's edge is in the right place far off, even if it was shed just beside the quay" {
+  shore = Shore.of([block("Quay", (-50, -9), (0, 0), 0.5)])
+  frame = Frame { center: vec2(100.0, 100.0), pixel: 0.01, width: 8, height: 1 }
+  expect_same_routes(shore, vec2(-0.01, 0.01), frame, 1000.0)
+}
