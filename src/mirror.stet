@@ -33,10 +33,10 @@ pub fn Mirror.image_of(self, place: Point) -> Point {
 // Returns where a wave turns on its way between two places, if it can bounce off this mirror.
 pub fn Mirror.bounce(self, from: Point, to: Point) -> Point? {
   (source, target) = (@local(from), @local(to))
-  if source.y <= 0.0 or target.y <= 0.0 { return none }
+  if source.y <= standoff + hair or target.y <= 0.0 { return none }
   at = source.x + (target.x - source.x) * (source.y / (source.y + target.y))
   if not (@stretch.start <= at < @stretch.end) { return none }
-  @place_of(vec2(at, standoff + hair))
+  @place_of(vec2(at, 0.0).mix(source, (standoff + hair) / source.y))
 }
 
 // A bounce just on a corner is on the side, however it's rounded.
