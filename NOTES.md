@@ -1,8 +1,7 @@
 # Notes
 
 ## Open questions
-- **Should a boat that lies alongside swing around as it leaves?** A `heading` may change no wave, so the hull turns to its first move at once, about its bow. Only where it lay and where it then points are checked for grounding. So a boat that leaves a quay at an angle can put its stern on the quay, and is refused. The alternative is to swing it gradually, which would change its waves.
-- **How near must two sides be to lie along each other?** I took 0.1 mm. A quay that's drawn along a slanting bank with its corners rounded to centimeters may be just behind the bank, which then hides it. The alternative is a wider allowance, such as 5 cm.
+- **Should the chart's axis run on to `--until` over still water?** As it does for `--at`, it spans only the times when some listed boat's waves were recorded. So it ends early if they've all died away, and a picture's moment after that gets no mark. The alternative is to stretch it to `--until`, which would squeeze the waves.
 
 ## Rules that must always hold
 1. A boat makes no waves from parts of its course that it hasn't reached yet. The waypoint that it's steering for may shape that leg's curve, and no later one may.
@@ -14,11 +13,15 @@
 7. A mistake in my scene is pointed out, and never drawn as something else. A scene with a leg of over 50 m/s or a repeated name is refused, whatever the moment shown, and nothing is saved. My scene file is never overwritten.
 8. A drift turns no hull and makes no wave, and in every other rule it counts as a wait. It's a leg that's both shorter than a tenth of the boat's length and slower than 0.2 m/s, along its straight line. The boat slides steadily along that line. Each leg is judged alone, however many drifts come in a row.
 9. No wave passes through land. Water that land shuts off from a boat gets nothing from it, in the picture or the report. A train reaches a place directly only if the straight line from where it was shed touches no land.
-10. A train bounces once off a side, and arrives as it would from the mirror image of where it was shed, times the piece's `reflect`. The bounce is on the side itself, and the way there and onward is otherwise clear. Where sides meet or lie along each other, it bounces once, by the larger `reflect`.
-11. No boat is ever drawn or reported on after it has run aground, which is when the line from its bow to its stern first touches land, waits and drifts included. What it would hit after the moment shown is no mistake.
+10. A train bounces once off a side, and arrives as it would from the mirror image of where it was shed, times the piece's `reflect`. The bounce is on the side itself, and the way there and onward is otherwise clear. Where sides meet, or lie along each other within 0.1 mm, it bounces once, by the larger `reflect`.
+11. No boat is ever drawn or reported on after it has run aground, which is when the line from its bow to its stern first touches land, waits and drifts included. What it would hit after the report's end is no mistake.
+12. `--until` changes no pixel of the picture, in either kind of file. Only the colors of the names over it may differ.
+13. The report and the chart always cover the same time and blame the same boats.
 
 ## Other rules
-- A mooring's record stops at the moment shown, so waves still on their way aren't counted.
+- The report's end is `--until`, or else the moment shown. A mooring's record stops there, so waves still on their way aren't counted. Boats go on until then, and one that sets out after the moment shown counts like any other.
+- An `--until` that's earlier than the moment shown is refused, and one that's equal to it does nothing.
+- With a later `--until`, each strip has an upright mark at the moment shown, if that's within the chart's times, ends included. The words that say what it is are beside the chart's heading. The scale's caption gives the moment shown.
 - Heights are sampled. Beside a track they're good to about 5 percent, and right under a slow boat to about 15, so README.md has to warn of close calls.
 - Heights are compared in whole millimeters, as they're printed. In a tie, the name that sorts first is blamed, and the report names the others as tied.
 - The water is deep and still, right up to the shore. Only land shelters or reflects, and hulls don't.
@@ -30,14 +33,14 @@
 - Where a course lies on the map, which way it faces and when it starts make no difference to its wake.
 - A boat that swings wide goes a little faster on that leg, so as to be on time.
 - In a turn of less than about half a boat's length in radius, the stern skids outward so that the bow still leads.
-- A boat that waits sheds nothing, and a move of under 1e-100 m counts as a wait. If its course begins with a wait, it points along its `heading`, or else east, until it moves. A `heading` is 0 to 360 degrees, and does nothing if the course begins with a move.
+- A boat that waits sheds nothing, and a move of under 1e-100 m counts as a wait. If its course begins with a wait, it points along its `heading`, or else east, until it moves. A `heading` is 0 to 360 degrees, and does nothing if the course begins with a move. The hull turns to its first move at once, about its bow, and only where it lay and where it then points are checked for grounding.
 - A leg that's written just on a limit counts as on it, however its numbers are rounded as they're read.
 - A wave height is for one boat alone, with its echoes, from its highest crest to its lowest trough in the whole record. Boats under 5 mm aren't listed or charted.
 - Waves fade out completely in 100 × sqrt(length / g) seconds, which is about three minutes for a 30 m boat.
 - A strip's words are wrapped at spaces, and the strip grows to hold them. A word that's too long for a row is split, with no hyphen. The viewer chooses the font, so rows leave room for a wide one.
 - Names on the picture itself may overlap.
-- The key is in order of name. A boat's color comes from its place in that order among the boats that have set out, so it can differ from one moment to another. If over twelve have set out, those with a line in the chart take theirs first.
+- The key is in order of name. A boat's color comes from its place in that order among the boats that have set out by the report's end, so it can differ from one run to another. Its name on the picture has that color too. If over twelve have set out, those with a line in the chart take theirs first.
 - Slopes are exaggerated so that faint waves show, and a sun above 50 degrees shades as if it were at 50. Waves that are too fine for the pixels are left out of the picture, but not out of the records.
 - Any kind of space at a name's end is ignored when names are compared, such as a no-break space. A name is still shown and sorted as it's written.
 - A course needs two or more waypoints with rising times. An unknown field is an error.
-- The spec gives no limits, so these are only what the arithmetic and memory need: boats of 0.1 to 1,000 m, places within 100,000 km of 0, times within 10 billion seconds of 0, and 16,384 pixels a side. A boat is refused if it would shed over 10 million trains by the moment shown, which is about ten days' running for a 30 m boat.
+- The spec gives no limits, so these are only what the arithmetic and memory need: boats of 0.1 to 1,000 m, places within 100,000 km of 0, times within 10 billion seconds of 0, and 16,384 pixels a side. A boat is refused if it would shed over 10 million trains by the report's end, which is about ten days' running for a 30 m boat.
