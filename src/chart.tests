@@ -150,7 +150,7 @@ fn expect_own_lines(names: [Text], felt: [List<Text>]) {
   }
 
   lines = lines_in(markup_of(study)).filter(line => not line.is_sample)
-  labels = lettering_in(sheet.render(study, picture.paint(study, Frame.of(study, 3, 2))))
+  labels = lettering_in(sheet.render(study, study, picture.paint(study, Frame.of(study, 3, 2))))
   expect lines.size == owners.size
   for index, owner in owners {
     (sample, _) = key.first_where(((_, rows)) => words_of(rows) == owner) else panic("it's listed")

@@ -22,6 +22,7 @@ claim never uses io.save_or_print except [run]
 data Options {
   scene: cli.File,        // a JSON file with the sun, the boats, the moorings and the land
   at: Seconds?,           // the moment to show (default: when the last boat finishes)
+  until: Seconds?,        // run the report and the chart on to this time (default: --at)
   out: cli.File?,         // save the picture here, as a .svg sheet or a bare .ppm
   width: Pixels = 1500,   // the picture's width
   height: Pixels = 1000,  // the picture's height
@@ -30,6 +31,7 @@ data Options {
 Options is cli.Cli {
   scene as "SCENE",
   at as "--at SECONDS",
+  until as "--until SECONDS",
   out as "-o --out FILE",
   width as "--width PIXELS",
   height as "--height PIXELS"
@@ -75,14 +77,28 @@ fn check_output(file: cli.File, input: cli.File) -> Output {
   Output { file, format }
 }
 
-fn save_picture(study: Study, view: Frame, output: Output, input: cli.File) {
-  claim before picture.paint(drawn, frame) { identical(drawn, study) and identical(frame, view) }
-  claim before sheet.render(drawn, _) { identical(drawn, study) }
+fn study_at(given: Scene, time: F64, input: cli.File) -> Study {
+  Study.of(Snapshot.of(given, time)) catch failure {
+    fail Failure.bad_input(match failure {
+      TooLong(e) => "the course of {e.boat} is too long for a boat of its size"
+      Aground(e) => {
+        place = "on the land \"{e.piece}\" at {report.seconds(e.time)}"
+        "{input.text()}: \"{e.boat}\" runs aground {place}"
+      }
+    })
+  }
+}
 
-  image = picture.paint(study, view)
+fn save_picture(shown: Study, reported: Study, view: Frame, output: Output, input: cli.File) {
+  claim before picture.paint(drawn, frame) { identical(drawn, shown) and identical(frame, view) }
+  claim before sheet.render(drawn, charted, _) {
+    identical(drawn, shown) and identical(charted, reported)
+  }
+
+  image = picture.paint(shown, view)
   contents = match output.format {
     :ppm => image.ppm()
-    :svg => sheet.render(study, image).into_bytes()
+    :svg => sheet.render(shown, reported, image).into_bytes()
   }
 
   spare_scene(output.file, input)
@@ -91,12 +107,21 @@ fn save_picture(study: Study, view: Frame, output: Output, input: cli.File) {
   }
 }
 
-// The study is of the scene that was read, at the moment that was asked for.
-spec fn is_study_for(options: Options, study: Study) -> Bool {
+// The study is of the scene that was read, at this time, or else when its last boat finishes.
+spec fn is_study_at(time: Seconds?, scene_file: cli.File, study: Study) -> Bool {
   any read_scene(file) returned given {
-    file.path() == options.scene.path()
-      and Study.of(Snapshot.of(given, options.at else given.end_time())) returns expected
+    file.path() == scene_file.path()
+      and Study.of(Snapshot.of(given, time else given.end_time())) returns expected
       and identical(study, expected)
+  }
+}
+
+// The study runs to --until if that's later than the picture's moment, and otherwise to that
+// moment.
+spec fn is_study_to_report(options: Options, study: Study) -> Bool {
+  any read_scene(_) returned given {
+    runs_on = options.until is some(until) and until > (options.at else given.end_time())
+    is_study_at(if runs_on { options.until } else { options.at }, options.scene, study)
   }
 }
 
@@ -118,7 +143,7 @@ fn run(options: Options) {
   // Drawing takes long enough for a link to be made, so that's found again once it's done.
   claim before io.save_or_print(out, _) {
     after picture.paint(_, _) returned _ { is_found_apart(out, options.scene) }
-      and after sheet.render(_, _) returned _ { is_found_apart(out, options.scene) }
+      and after sheet.render(_, _, _) returned _ { is_found_apart(out, options.scene) }
   }
 
   // Nothing is saved or reported for a scene with a mistake in its speeds, names or land.
@@ -130,14 +155,19 @@ fn run(options: Options) {
     any read_scene(_) returned given { scene.is_sound(given) }
   }
 
-  // The picture and the report are both made from that study.
-  claim before save_picture(study, view, _, _) {
-    is_study_for(options, study) and identical(view, Frame.of(study, options.width, options.height))
+  // The picture and its frame are made from the study at --at, whatever --until is.
+  claim before save_picture(shown, _, view, _, _) {
+    is_study_at(options.at, options.scene, shown)
+      and identical(view, Frame.of(shown, options.width, options.height))
   }
+
+  // The chart and the report are both made from the study that runs on to --until.
+  claim before save_picture(_, reported, _, _, _) { is_study_to_report(options, reported) }
 
   claim before io.write_stdout(printed) {
     any Study.of(_) returned study {
-      is_study_for(options, study) and printed == report.text(study.findings, study.snapshot.now)
+      is_study_to_report(options, study)
+        and printed == report.text(study.findings, study.snapshot.now)
     }
   }
 
@@ -148,21 +178,22 @@ fn run(options: Options) {
   given = read_scene(options.scene)
   output: Output? = if options.out is some(file) { check_output(file, options.scene) } else { none }
   now = options.at else given.end_time()
-  result = Study.of(Snapshot.of(given, now)) catch failure {
-    fail Failure.bad_input(match failure {
-      TooLong(e) => "the course of {e.boat} is too long for a boat of its size"
-      Aground(e) => {
-        place = "on the land \"{e.piece}\" at {report.seconds(e.time)}"
-        "{options.scene.text()}: \"{e.boat}\" runs aground {place}"
-      }
-    })
+  until = options.until else now
+  if until < now {
+    fail Failure.bad_input(
+      "--until can't be before the picture's moment, {now.without_exponent()} s"
+    )
   }
 
+  shown = study_at(given, now, options.scene)
+  later: Study? = if until > now { study_at(given, until, options.scene) } else { none }
+  reported = later else shown
   if output is some(wanted) {
-    save_picture(result, Frame.of(result, options.width, options.height), wanted, options.scene)
+    view = Frame.of(shown, options.width, options.height)
+    save_picture(shown, reported, view, wanted, options.scene)
   }
 
-  io.write_stdout(report.text(result.findings, now)) catch e {
+  io.write_stdout(report.text(reported.findings, reported.snapshot.now)) catch e {
     fail Failure.write_failed("the report is incomplete: {e}")
   }
 }

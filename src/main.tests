@@ -2,7 +2,7 @@
 import server/scenarios { CommandResult, read_file, read_file_bytes, run_command, write_file }
 import ./helpers { block, piece }
 import ./land { Piece }
-import ./reading { key_in, lettering_in, lines_in, words_of }
+import ./reading { attribute, key_in, lettering_in, lines_in, words_of }
 
 const river = """
   \{"sun": \{"azimuth": 300}, "view": \{"x": 60, "y": 35, "width": 170},
@@ -327,12 +327,15 @@ fn with_land(source: Str, pieces: List<Piece>) -> Text {
   source.replace(`"boats":`, "\"land\": {json.encode(pieces)}, \"boats\":")
 }
 
-// Belle runs east along y = 0, past these moorings and this land.
-fn reach(moorings: [(Text, F64, F64)], pieces: List<Piece>, others: [Text] = []) -> Text {
-  boats = [boat_json("Belle", [(0, -200, 0), (80, 200, 0)], 30)][..] + others
+fn scene_of(boats: [Text], moorings: [(Text, F64, F64)], pieces: List<Piece> = []) -> Text {
   listed = moorings.map(((name, x, y)) => "\{\"name\": \"{name}\", \"x\": {x}, \"y\": {y}}")
   lists = "\"moorings\": [{listed.join(", ")}], \"boats\": [{boats.join(", ")}]"
   with_land("\{\"sun\": \{\"azimuth\": 300}, {lists}}", pieces)
+}
+
+// Belle runs east along y = 0, past these moorings and this land.
+fn reach(moorings: [(Text, F64, F64)], pieces: List<Piece>, others: [Text] = []) -> Text {
+  scene_of([boat_json("Belle", [(0, -200, 0), (80, 200, 0)], 30)][..] + others, moorings, pieces)
 }
 
 test "a mooring that's 5 cm from a quay is refused, and so is a crossed outline" with scenarios {
@@ -363,12 +366,16 @@ test "a boat that swings wide onto a bank is refused, but only once it has touch
   })
 }
 
-// Returns the report for a scene, without its heading.
-fn findings(source: Str, options: Str = "") -> Text {
+fn reported(source: Str, options: Str) -> Text {
   write_file("scene.json", source)
   result = run_command("scene.json {options}")
   expect (result.exit_code, result.stderr) == (0, "")
-  result.stdout.cut_text("\n\n").1 else panic("a report has a heading")
+  result.stdout
+}
+
+// Returns the report for a scene, without its heading.
+fn findings(source: Str, options: Str = "") -> Text {
+  reported(source, options).cut_text("\n\n").1 else panic("a report has a heading")
 }
 
 test "a spit shuts a pool off from one boat, and not from the one that's in it" with scenarios {
@@ -470,5 +477,159 @@ test "reordering the land changes no byte, and nor does turning its outlines aro
     expected = draw(with_land(source, pieces), "", "out.svg")
     expect draw(with_land(source, other), "", "out.svg") == expected
     expect draw(source, "", "out.svg").0 != expected.0
+  })
+}
+
+// Belle runs 300 m east in a minute, past these moorings and this land.
+fn short_run(moorings: [(Text, F64, F64)], pieces: List<Piece> = []) -> Text {
+  scene_of([boat_json("Belle", [(0, 0, 0), (60, 300, 0)], 30)], moorings, pieces)
+}
+
+fn dock_and_steps() -> Text { short_run([("Dock", 60.0, -30.0), ("Steps", 205.0, 25.0)]) }
+
+test "the report runs on to --until, even from before any boat has set out" with scenarios {
+  dock = "Dock: rocked most by Belle\n  0.299 m  Belle, highest at 31.7 s\n"
+  steps = "Steps: rocked most by Belle\n  0.390 m  Belle, highest at 57.4 s\n"
+  with_tool(() => {
+    expect reported(dock_and_steps(), "--at 30 --until 90")
+      == "Wave heights from crest to trough, up to 90 s\n\n{dock}\n{steps}"
+    expect reported(dock_and_steps(), "--at 60 --until 60")
+      == "Wave heights from crest to trough, up to 60 s\n\n{dock}\n{steps}"
+    expect reported(dock_and_steps(), "--at -5 --until 40")
+      == "Wave heights from crest to trough, up to 40 s\n\n{dock}\nSteps: rocked by no boat\n"
+  })
+}
+
+test "--until counts waves that arrive after the last boat finishes" with scenarios {
+  source = short_run([("Dock", 120.0, -30.0), ("Far Buoy", 221.0, 75.0)])
+  with_tool(() => {
+    expect reported(source, "--until 130") == """
+      Wave heights from crest to trough, up to 130 s
+
+      Dock: rocked most by Belle
+        0.363 m  Belle, highest at 43.8 s
+
+      Far Buoy: rocked most by Belle
+        0.163 m  Belle, highest at 91.2 s
+
+      """
+  })
+}
+
+test "land shelters and echoes up to --until, which changes no byte of a PPM" with scenarios {
+  source = short_run(
+    [("Quay Steps", 150.0, -38.0), ("Back Pool", 150.0, 75.0)],
+    [block("Quay", (-50, -41), (400, -60), 0.8), block("Spit", (-200, 40), (500, 48))],
+  )
+  with_tool(() => {
+    (text, ppm) = draw(source, "--at 20 --until 100")
+    expect ppm == draw(source, "--at 20").1
+    expect text == """
+      Wave heights from crest to trough, up to 100 s
+
+      Quay Steps: rocked most by Belle
+        0.255 m  Belle, highest at 53.7 s
+
+      Back Pool: rocked by no boat
+
+      """
+  })
+}
+
+test "an --until that's before the picture's moment is refused, and nothing is saved"
+    with scenarios {
+  (options, moment) =
+    each(("--at 30 --until 29.9", "30"), ("--until 50", "60"), ("--at 30.04 --until 30", "30.04"))
+  with_tool(() => {
+    write_file("scene.json", dock_and_steps())
+    expect run_command("scene.json -o out.svg {options}")
+      == refusal("--until can't be before the picture's moment, {moment} s")
+    expect read_file_bytes("out.svg") is none
+  })
+}
+
+test "an --until that isn't a time in range is refused" with scenarios {
+  with_tool(() => {
+    result = run_command("river.json --until {each("1e11", "nan", "inf", "soon")}")
+    expect result.exit_code == 2 and result.stderr.contains("--until")
+  })
+}
+
+test "an --until that's equal to the picture's moment changes no byte" with scenarios {
+  (at, until) = each(("", "30"), ("--at 20", "20.0"), ("--at 0", "-0"))
+  with_tool(() => {
+    expect draw(river, "{at} --until {until}", "out.svg") == draw(river, at, "out.svg")
+  })
+}
+
+test "a boat that runs aground after the picture's moment is refused, if that's by --until"
+    with scenarios {
+  source = short_run([("Dock", 60.0, -30.0)], [block("Weir", (200, -50), (210, 50))])
+  with_tool(() => {
+    write_file("weir.json", source)
+    expect run_command("weir.json --at 10 --until 41 -o out.ppm --width 6 --height 4")
+      == refusal(`weir.json: "Belle" runs aground on the land "Weir" at 40 s`)
+    expect read_file_bytes("out.ppm") is none
+    expect reported(source, "--at 10 --until 39") == reported(source, "--at 39")
+  })
+}
+
+// Belle passes two moorings, and then a larger boat sets out the other way.
+fn latecomer(name: Str) -> Text {
+  belle = boat_json("Belle", [(0, 0, 0), (50, 225, 0)], 20)
+  other = boat_json(name, [(45, 260, -70), (95, -15, -70)], 36)
+  scene_of([belle, other], [("Dock", 60.0, -30.0), ("Steps", 46.0, 24.0)])
+}
+
+// Returns the report, and the sheet's picture with what's written over it, and its chart.
+fn sheet_of(source: Str, options: Str) -> (Text, Text, Text) {
+  (text, saved) = draw(source, options, "out.svg")
+  drawn = saved.utf8_lossy()
+  (_, some(body)) = drawn.cut_text("</title>") else panic("a sheet has a title")
+  (above, some(below)) = body.cut_text("</g>") else panic("the names are in a group")
+  (text, above, below)
+}
+
+test "a boat that sets out after the picture's moment is blamed and charted, but not drawn"
+    with scenarios {
+  name = each("Queen", "Adder")  // Adder sorts first, and so takes the pen that Belle had.
+  with_tool(() => {
+    (text, above, below) = sheet_of(latecomer(name), "--at 30 --until 140")
+    expect text == """
+      Wave heights from crest to trough, up to 140 s
+
+      Dock: rocked most by {name}
+        0.401 m  {name}, highest at 103.8 s
+        0.153 m  Belle, highest at 37.9 s
+
+      Steps: rocked most by Belle
+        0.181 m  Belle, highest at 31.3 s
+        0.171 m  {name}, highest at 138.7 s
+
+      """
+
+    (labels, key) = (lettering_in(above), key_in(below))
+    expect labels.map(label => label.words) == ["Dock", "Steps", "Belle", "20 m, at 30 s"]
+    expect Set.of(key.map(((_, rows)) => words_of(rows))) == Set.of(["Belle", "{name}"])
+    expect key.first_where(((_, rows)) => words_of(rows) == "Belle")?.0.color == labels[2].color
+  })
+}
+
+fn without_colors(markup: Str) -> List<Text> {
+  markup.lines().map(line => line.replace("fill=\"{attribute(line, "fill")}\"", ""))
+}
+
+test "a sheet has the picture of its --at, and the chart and the report of its --until"
+    with scenarios {
+  // Belle turns at 20 s, Adder sets out at 25 s, and the waves have died away by 300 s.
+  belle = boat_json("Belle", [(0, 0, 0), (20, 90, 0), (40, 150, 60)], 20)
+  adder = boat_json("Adder", [(25, 160, -50), (50, 30, -50)], 36)
+  source = scene_of([belle, adder], [("Dock", 60.0, -30.0), ("Steps", 46.0, 24.0)])
+  (at, until) = each((-9, -1), (-9, 30), (10, 30), (20, 21), (24, 25), (25, 90), (300, 400))
+  with_tool(() => {
+    (text, above, below) = sheet_of(source, "--at {at} --until {until}")
+    (later_text, _, later_chart) = sheet_of(source, "--at {until}")
+    expect without_colors(above) == without_colors(sheet_of(source, "--at {at}").1)
+    expect (text, below) == (later_text, later_chart)
   })
 }

@@ -30,11 +30,10 @@ fn label(name: Str, place: Point, preferred: Side, color: Str, frame: Frame) -> 
   }
 }
 
-fn labels(study: Study, frame: Frame) -> List<Html> {
+fn labels(study: Study, key: Key, frame: Frame) -> List<Html> {
   var all = study.snapshot.moorings.filter_map(
     mooring => label(mooring.name, mooring.place(), :east, "#ffffff", frame)
   )
-  key = Key.of(study)
   for wake in study.wakes {
     ahead: Side = if wake.hull.heading.x < 0.0 { :west } else { :east }
     if label(wake.name, wake.hull.bow, ahead, key.pen_of(wake.name).color, frame) is some(name) {
@@ -53,12 +52,14 @@ fn scale_bar(frame: Frame, now: F64) -> Html {
   "<path d=\"{outline}\" fill=\"none\" stroke=\"#eef6f2\" stroke-width=\"2\"/>\n{caption}"
 }
 
-pub fn render(study: Study, image: Picture) -> Text {
-  // The chart is of this study. That its markup then goes into the sheet is only tested.
-  claim before chart.render(charted, _) { identical(charted, study) }
+// `shown` is the study that the image was painted from. `reported` is the same, or a later one of
+// the same scene, so its key has a pen for every boat in the picture.
+pub fn render(shown: Study, reported: Study, image: Picture) -> Text {
+  // The chart is of the reported study. That its markup then goes into the sheet is only tested.
+  claim before chart.render(charted, _) { identical(charted, reported) }
 
   frame = image.frame
-  height = picture_height(frame) + chart.height(study)
+  height = picture_height(frame) + chart.height(reported)
   pixels = Url.picture("data:image/png;base64,{codec.base64(png.encode(image))}")
     else panic("a PNG is a picture")
   sheet: Html = """
@@ -66,8 +67,8 @@ pub fn render(study: Study, image: Picture) -> Text {
     <title>Wakes on the river</title>
     <image width="{sheet_width}" height="{number(picture_height(frame))}" href="{pixels}"/>
     <g stroke="#0a2c3c" stroke-width="3" stroke-linejoin="round" paint-order="stroke">
-    {labels(study, frame)}{scale_bar(frame, study.snapshot.now)}</g>
-    {chart.render(study, picture_height(frame))}</svg>
+    {labels(shown, Key.of(reported), frame)}{scale_bar(frame, shown.snapshot.now)}</g>
+    {chart.render(reported, picture_height(frame))}</svg>
 
     """
   sheet.text()

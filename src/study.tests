@@ -34,6 +34,6 @@ test "any course can be studied and drawn" (moves: Moves, size: u8, start: i32, 
   view = Frame.of(result, 9, 6)
   expect result.wakes[0].hull.heading.length().is_near(1.0, 1e-9)
   expect surface.slopes_of_row(result.wakes, now, view, 3).east.all(slope => slope.is_finite())
-  drawn = sheet.render(result, picture.paint(result, view))
+  drawn = sheet.render(result, result, picture.paint(result, view))
   expect not drawn.contains(" NaN") and not drawn.contains("\"NaN")
 }
