@@ -13,7 +13,8 @@ const left = 400.0
 const right = sheet_width - 40.0
 const key_width = 1060  // From left to right.
 const heading_height = 44.0
-const caption_width = 360  // A strip's words start at 24, and have to end before its lines begin.
+const legend_left = 1080.0  // The heading ends before this.
+const caption_width = 360   // A strip's words start at 24, and have to end before its lines begin.
 const axis_height = 40.0
 const swing = 42.0  // How far the largest level is drawn from a strip's middle.
 const muted = "#93b4bb"
@@ -124,6 +125,26 @@ fn time_axis(scales: Scales, top: F64, bottom: F64) -> List<Html> {
   parts
 }
 
+// An upright line with a pointer at its top. It's bright and thick, where a time line is faint.
+fn mark(x: F64, top: F64, bottom: F64) -> Html {
+  path = "M{number(x)} {number(bottom)}V{number(top + 6.0)}l-4 -6h8l-4 6"
+  "<path d=\"{path}\" fill=\"#ffffff\" stroke=\"#ffffff\" stroke-width=\"2\"/>\n"
+}
+
+// Marks the picture's moment in each strip, and says beside the heading what the mark is.
+fn marks(moment: F64, scales: Scales, edges: [F64], top: F64) -> List<Html> {
+  var parts: List<Html> = [
+    mark(legend_left, top + 13.0, top + 34.0),
+    svg.text("The picture's moment, {report.seconds(moment)}", legend_left + 14.0, top + 30.0),
+  ]
+
+  for index in 1..edges.size {
+    parts.push(mark(scales.x_of(moment), edges[index - 1] + 3.0, edges[index] - 3.0))
+  }
+
+  parts
+}
+
 // The key goes between the heading and the strips.
 fn placed_key(study: Study, top: F64) -> Block {
   Key.of(study).render(left, top + heading_height, key_width)
@@ -147,7 +168,8 @@ pub fn height(study: Study) -> F64 {
   strip_edges(study, 0.0)[study.findings.size] + axis_height
 }
 
-pub fn render(study: Study, top: F64) -> List<Html> {
+// `moment` is the time that the picture shows.
+pub fn render(study: Study, moment: F64, top: F64) -> List<Html> {
   // Each mooring has a strip of its own, in order.
   claim every index, finding in study.findings {
     has_caption(result, finding, Key.of(study), strip_edges(study, top)[index])
@@ -175,6 +197,10 @@ pub fn render(study: Study, top: F64) -> List<Html> {
   }
 
   for index, finding in study.findings { parts.append(strip(finding, key, scales, edges[index])) }
+
+  if moment < study.snapshot.now and scales is some(known) and known.start <= moment <= known.end {
+    parts.append(marks(moment, known, edges, top))
+  }
 
   parts
 }

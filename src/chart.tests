@@ -1,6 +1,6 @@
 import ./blame { Impact }
 import ./helpers { boat, study_of }
-import ./reading { Line, attribute, key_in, lettering_in, lines_in, number_in, words_of }
+import ./reading { Line, attribute, key_in, lettering_in, lines_in, marks_in, number_in, words_of }
 import ./record { Extremes, Spell }
 import ./scene { Mooring }
 import ./frame { Frame }
@@ -31,7 +31,7 @@ test "each mooring gets a strip with its verdict, in the color of the boat" {
     boat("Belle", 30.0, [(0, 0, 0), (20, 100, 0)]),
   ]
   var study = study_of(boats, 20.0)
-  expect render(study, 0.0).is_empty() and height(study) == 0.0
+  expect render(study, 20.0, 0.0).is_empty() and height(study) == 0.0
 
   moorings = [Mooring { name: "Dock", x: 30.0, y: 9.0 }, Mooring { name: "Pool", x: 9e3, y: 0.0 }]
   study.findings =
@@ -72,7 +72,16 @@ fn study_with(names: [Text], moorings: [(Text, List<Text>)]) -> Study {
   study
 }
 
-fn markup_of(study: Study) -> Text { render(study, 0.0).map(part => part.text()).join("") }
+fn markup_of(study: Study, moment: F64? = none) -> Text {
+  render(study, moment else study.snapshot.now, 0.0).map(part => part.text()).join("")
+}
+
+// Each strip has a line for still water, and its waves swing 42 to either side.
+fn middles_in(drawn: Str) -> List<F64> {
+  drawn.lines()
+    .filter(line => line.contains(`H1460"`))
+    .map(line => number_in(attribute(line, "d").trim_prefix("M400 ").trim_suffix("H1460")))
+}
 
 test "every letter of a strip is shown, clear of the lines and of other strips, whatever the names" (
   boats: [Runs; 3],
@@ -88,10 +97,7 @@ test "every letter of a strip is shown, clear of the lines and of other strips, 
   expect rows.all(row => row.right() <= 390.0)
   for at in 1..rows.size { expect rows[at].y - rows[at - 1].y >= 20.0 }
 
-  // Each strip has a line for still water, and its waves swing 42 to either side.
-  middles = drawn.lines()
-    .filter(line => line.contains(`H1460"`))
-    .map(line => number_in(attribute(line, "d").trim_prefix("M400 ").trim_suffix("H1460")))
+  middles = middles_in(drawn)
   expect middles.size == 3
   var next = 0, bottom = 0.0
   for index, finding in study.findings {
@@ -183,4 +189,53 @@ test "the key shows every letter of any names, clear of each other and of the st
       }
     }
   }
+}
+
+// The chart shows the two seconds from `start`, and the report runs a second longer.
+fn study_from(start: F64, moorings: [(Text, List<Text>)]) -> Study {
+  var study = study_with(["Ark"], moorings)
+  study.snapshot.now = start + 3.0
+  for edit finding in study.findings {
+    for edit impact in finding.impacts { impact.record.spells[0].start = start }
+  }
+
+  study
+}
+
+test "every strip has one mark at the picture's moment, whether or not it was rocked" (
+  names: [Runs; 2],
+) {
+  (moment, x) = each((10.0, 400.0), (10.5, 665.0), (12.0, 1460.0))
+  study = study_from(10.0, [(name_of(0, names[0]), []), (name_of(1, names[1]), ["Ark"])])
+  drawn = markup_of(study, moment)
+  (middles, found) = (middles_in(drawn), marks_in(drawn))
+
+  // The first is the sample, beside the heading.
+  expect found.size == 3 and found[0].bottom < heading_height
+  for index, middle in middles {
+    (above, own) = (found[index], found[index + 1])
+    expect own.x == x and above.bottom < own.top < middle - 30.0 and own.bottom > middle + 42.0
+  }
+}
+
+test "a moment outside the chart's times has no mark and no words" {
+  study = study_from(10.0, [("Dock", ["Ark"])])
+  expect markup_of(study, each(-1e10, 9.99, 12.01)) == markup_of(study)
+}
+
+test "there's no mark if the report stops at the picture's moment, or no mooring was rocked" {
+  var stopped = study_from(10.0, [("Dock", ["Ark"])])
+  stopped.snapshot.now = 12.0
+  for drawn in [markup_of(stopped, 12.0), markup_of(study_from(10.0, [("Dock", [])]), 11.0)] {
+    expect marks_in(drawn).is_empty() and not drawn.contains("moment")
+  }
+}
+
+test "the mark's words are beside its sample, clear of the heading and within the sheet" {
+  moment = each(30.0, -9_999_999_999.5)
+  drawn = markup_of(study_from(moment, [("Dock", ["Ark"])]), moment)
+  [heading, words] = lettering_in(drawn).filter(row => row.y < heading_height)
+    else panic("only these two are above the key")
+  expect words.words == "The picture's moment, {moment.without_exponent()} s"
+  expect heading.right() + 20.0 < marks_in(drawn)[0].x < words.x and words.right() < right
 }

@@ -2,7 +2,7 @@
 import server/scenarios { CommandResult, read_file, read_file_bytes, run_command, write_file }
 import ./helpers { block, piece }
 import ./land { Piece }
-import ./reading { attribute, key_in, lettering_in, lines_in, words_of }
+import ./reading { attribute, is_mark, key_in, lettering_in, lines_in, marks_in, words_of }
 
 const river = """
   \{"sun": \{"azimuth": 300}, "view": \{"x": 60, "y": 35, "width": 170},
@@ -630,6 +630,22 @@ test "a sheet has the picture of its --at, and the chart and the report of its -
     (text, above, below) = sheet_of(source, "--at {at} --until {until}")
     (later_text, _, later_chart) = sheet_of(source, "--at {until}")
     expect without_colors(above) == without_colors(sheet_of(source, "--at {at}").1)
-    expect (text, below) == (later_text, later_chart)
+    expect text == later_text
+
+    // The mark and its words are all that's added to the chart.
+    expect below.lines().filter(line => not is_mark(line) and not line.contains("moment"))
+      == later_chart.lines()
+    expect below.contains("moment") == (at is 10 | 20 | 24 | 25)
+  })
+}
+
+test "both strips are marked where the time axis has the picture's moment" with scenarios {
+  with_tool(() => {
+    drawn = sheet_of(latecomer("Queen"), "--at 30 --until 140").2
+    words = lettering_in(drawn)
+    [at_20, at_40] = words.filter(row => row.words is "20 s" | "40 s") else panic("it has both")
+    [_sample, dock, steps] = marks_in(drawn) else panic("there are two strips")
+    expect dock.x == steps.x and dock.x.is_near((at_20.x + at_40.x) / 2.0, 0.11)
+    expect words.any(row => row.words == "The picture's moment, 30 s")
   })
 }

@@ -74,3 +74,17 @@ pub fn key_in(chart: Str) -> List<(Line, List<Lettering>)> {
 }
 
 pub fn words_of(rows: [Lettering]) -> Text { rows.map(row => row.words).join("") }
+
+// A mark for the picture's moment, or the sample of one.
+pub data Mark { x: F64, top: F64, bottom: F64 }
+
+pub fn is_mark(element: Str) -> Bool { attribute(element, "stroke") == "#ffffff" }
+
+pub fn marks_in(chart: Str) -> List<Mark> {
+  chart.lines().filter(is_mark).map(element => {
+    path = attribute(element, "d")
+    (x, rest) = path.trim_prefix("M").cut(' ')
+    (bottom, top) = (rest else "").cut('l').0.cut('V')
+    Mark { x: number_in(x), top: number_in(top else ""), bottom: number_in(bottom) }
+  })
+}

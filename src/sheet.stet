@@ -56,7 +56,9 @@ fn scale_bar(frame: Frame, now: F64) -> Html {
 // the same scene, so its key has a pen for every boat in the picture.
 pub fn render(shown: Study, reported: Study, image: Picture) -> Text {
   // The chart is of the reported study. That its markup then goes into the sheet is only tested.
-  claim before chart.render(charted, _) { identical(charted, reported) }
+  claim before chart.render(charted, moment, _) {
+    identical(charted, reported) and identical(moment, shown.snapshot.now)
+  }
 
   frame = image.frame
   height = picture_height(frame) + chart.height(reported)
@@ -68,7 +70,7 @@ pub fn render(shown: Study, reported: Study, image: Picture) -> Text {
     <image width="{sheet_width}" height="{number(picture_height(frame))}" href="{pixels}"/>
     <g stroke="#0a2c3c" stroke-width="3" stroke-linejoin="round" paint-order="stroke">
     {labels(shown, Key.of(reported), frame)}{scale_bar(frame, shown.snapshot.now)}</g>
-    {chart.render(reported, picture_height(frame))}</svg>
+    {chart.render(reported, shown.snapshot.now, picture_height(frame))}</svg>
 
     """
   sheet.text()
