@@ -133,13 +133,17 @@ fn mark(x: F64, top: F64, bottom: F64) -> Html {
 
 // Marks the picture's moment in each strip, and says beside the heading what the mark is.
 fn marks(moment: F64, scales: Scales, edges: [F64], top: F64) -> List<Html> {
+  claim every index in 0..edges.size - 1 {
+    result.has(mark(scales.x_of(moment), edges[index] + 3.0, edges[index + 1] - 3.0))
+  }
+
   var parts: List<Html> = [
     mark(legend_left, top + 13.0, top + 34.0),
     svg.text("The picture's moment, {report.seconds(moment)}", legend_left + 14.0, top + 30.0),
   ]
 
-  for index in 1..edges.size {
-    parts.push(mark(scales.x_of(moment), edges[index - 1] + 3.0, edges[index] - 3.0))
+  for index in 0..edges.size - 1 {
+    parts.push(mark(scales.x_of(moment), edges[index] + 3.0, edges[index + 1] - 3.0))
   }
 
   parts
@@ -168,11 +172,29 @@ pub fn height(study: Study) -> F64 {
   strip_edges(study, 0.0)[study.findings.size] + axis_height
 }
 
+spec fn is_due_a_mark(study: Study, moment: F64) -> Bool {
+  study.snapshot.now > moment
+    and Scales.covering(study.findings) is some(scales)
+    and moment >= scales.start
+    and moment <= scales.end
+}
+
 // `moment` is the time that the picture shows.
 pub fn render(study: Study, moment: F64, top: F64) -> List<Html> {
   // Each mooring has a strip of its own, in order.
   claim every index, finding in study.findings {
     has_caption(result, finding, Key.of(study), strip_edges(study, top)[index])
+  }
+
+  // The picture's moment is marked only if the study runs on past it, and the chart shows it.
+  claim before mark(_, _, _) { is_due_a_mark(study, moment) }
+
+  // Then every strip has its mark.
+  claim if is_due_a_mark(study, moment) and Scales.covering(study.findings) is some(known) {
+    edges = strip_edges(study, top)
+    every index in 0..study.findings.size {
+      result.has(mark(known.x_of(moment), edges[index] + 3.0, edges[index + 1] - 3.0))
+    }
   }
 
   if study.findings.is_empty() { return [] }
@@ -197,6 +219,8 @@ pub fn render(study: Study, moment: F64, top: F64) -> List<Html> {
   }
 
   for index, finding in study.findings { parts.append(strip(finding, key, scales, edges[index])) }
+
+  prove every index, finding in study.findings { has_caption(parts, finding, key, edges[index]) }
 
   if moment < study.snapshot.now and scales is some(known) and known.start <= moment <= known.end {
     parts.append(marks(moment, known, edges, top))

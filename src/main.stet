@@ -125,6 +125,12 @@ spec fn is_study_to_report(options: Options, study: Study) -> Bool {
   }
 }
 
+spec fn is_until_allowed(options: Options) -> Bool {
+  any read_scene(_) returned given {
+    if options.until is some(until) { until >= (options.at else given.end_time()) }
+  }
+}
+
 // The system has said that this path doesn't lead to the scene.
 spec fn is_found_apart(out: Path?, scene_file: cli.File) -> Bool {
   any io.is_same_file(checked, input) returned false {
@@ -170,6 +176,10 @@ fn run(options: Options) {
         and printed == report.text(study.findings, study.snapshot.now)
     }
   }
+
+  // Nothing is saved or reported if --until is before the picture's moment.
+  claim before io.save_or_print(_, _) { is_until_allowed(options) }
+  claim before io.write_stdout(_) { is_until_allowed(options) }
 
   // A run that succeeds has printed the report, and saved any picture that was asked for.
   claim if succeeds { io.write_stdout returned _ }

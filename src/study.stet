@@ -63,6 +63,18 @@ pub fn Study.of(take snapshot: Snapshot) -> Study {
   Study { snapshot, shore, wakes, findings }
 }
 
+// Every boat in a picture has a wake in any later study, and so a pen in that one's key.
+pub proof fn no_boat_leaves(given: Scene, now: F64, until: F64) {
+  require now <= until
+
+  claim if Study.of(Snapshot.of(given, now)) returns shown
+      and Study.of(Snapshot.of(given, until)) returns later {
+    every drawn in shown.wakes {
+      any kept in later.wakes { kept.name == drawn.name }
+    }
+  }
+}
+
 // No boat that has set out escapes the blame. If its waves reach 5 mm at a mooring, then it's
 // blamed, or one with higher waves is, or one with the same whose name sorts first.
 pub proof fn no_boat_is_overlooked(given: Scene, now: F64, boat_index: Int, mooring_index: Int) {
