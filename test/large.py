@@ -29,9 +29,15 @@ first_picture = picture()
 assert run(fleet[::-1], bank, *size).stdout == forward.stdout
 assert picture() == first_picture
 
+# Running on leaves the picture as it was, and reports as a later moment does.
+assert run(fleet, bank, *size, "--until", "700").stdout == run(fleet, bank, "--at", "700").stdout
+assert picture() == first_picture
+
 dock = [{"name": "Dock", "x": 330, "y": 0}]
 longest = run(circling(10), dock)
 assert longest.returncode == 0 and "Dock: rocked most by Ferry" in longest.stdout, longest
 too_long = run(circling(11), dock)
 assert (too_long.returncode, too_long.stdout) == (2, ""), too_long
 assert "the course of Ferry is too long" in too_long.stderr
+too_long_later = run(circling(11), dock, "--at", "60", "--until", "1e10")
+assert (too_long_later.returncode, too_long_later.stderr) == (2, too_long.stderr), too_long_later
