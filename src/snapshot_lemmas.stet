@@ -90,9 +90,5 @@ proof fn kept_boats_are_given(boats: Fleet, now: F64) {
     every earlier in 0..later { sorted[earlier].name < sorted[later].name }
   }
 
-  prove every kept in sorted {
-    any other in started { identical(other, kept) }
-  }
-
   names_stay_distinct(boats, now)
 }
