@@ -1,7 +1,7 @@
 # Notes
 
 ## Open questions
-- **Should the chart's axis run on to `--until` over still water?** As it does for `--at`, it spans only the times when some listed boat's waves were recorded. So it ends early if they've all died away, and a picture's moment after that gets no mark. The alternative is to stretch it to `--until`, which would squeeze the waves.
+None.
 
 ## Rules that must always hold
 1. A boat makes no waves from parts of its course that it hasn't reached yet. The waypoint that it's steering for may shape that leg's curve, and no later one may.
@@ -21,7 +21,7 @@
 ## Other rules
 - The report's end is `--until`, or else the moment shown. A mooring's record stops there, so waves still on their way aren't counted. Boats go on until then, and one that sets out after the moment shown counts like any other.
 - An `--until` that's earlier than the moment shown is refused, and one that's equal to it does nothing.
-- With a later `--until`, each strip has an upright mark at the moment shown, if that's within the chart's times, ends included. The words that say what it is are beside the chart's heading. The scale's caption gives the moment shown.
+- The chart spans only the times when some listed boat's waves were recorded. With a later `--until`, each strip has an upright mark at the moment shown, if that's within those times, ends included. A moment before or after them gets none. The words that say what it is are beside the chart's heading. The scale's caption gives the moment shown.
 - Heights are sampled. Beside a track they're good to about 5 percent, and right under a slow boat to about 15, so README.md has to warn of close calls.
 - Heights are compared in whole millimeters, as they're printed. In a tie, the name that sorts first is blamed, and the report names the others as tied.
 - The water is deep and still, right up to the shore. Only land shelters or reflects, and hulls don't.
