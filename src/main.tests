@@ -649,3 +649,39 @@ test "both strips are marked where the time axis has the picture's moment" with 
     expect words.any(row => row.words == "The picture's moment, 30 s")
   })
 }
+
+test "a pier that reflects nothing doesn't move the blame" with scenarios {
+  boats = [
+    boat_json("Barge", [(0, -300, 0), (300, 300, 0)], 60),
+    boat_json("Skiff", [(0, -300, 80), (120, 300, 80)], 9),
+  ]
+  pieces = each<List<Piece>>([], [block("Pier", (0, 10), (3, 13))])
+  with_tool(() => {
+    expect findings(scene_of(boats, [("Dock", 6.0, 38.0)], pieces))
+      == "Dock: rocked most by Skiff\n  0.024 m  Skiff, highest at 88.1 s\n"
+  })
+}
+
+fn pile() -> Piece { block("Pile", (120, -15), (123, -12)) }
+
+test "a shadow's edge gets the height of open water, and its lee gets less" with scenarios {
+  source = short_run([("Edge", 130.0, -40.0), ("Lee", 133.0, -30.0)], [pile()])
+  with_tool(() => {
+    expect findings(source, "--until 90") == """
+      Edge: rocked most by Belle
+        0.291 m  Belle, highest at 50 s
+
+      Lee: rocked most by Belle
+        0.259 m  Belle, highest at 46.4 s
+
+      """
+  })
+}
+
+test "at a shadow's edge, an echo is added unscaled" with scenarios {
+  quay = block("Quay", (-100, -41), (400, -70), 0.6)
+  with_tool(() => {
+    expect findings(short_run([("Edge", 130.0, -40.0)], [pile(), quay]), "--until 90")
+      == "Edge: rocked most by Belle\n  0.412 m  Belle, highest at 50 s\n"
+  })
+}
