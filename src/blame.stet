@@ -1,4 +1,5 @@
 // Finds which boat rocks a mooring most.
+import ./land { Piece }
 import ./record { Extremes, Record, measure }
 import ./scene { Mooring }
 import ./shore { Shore }
@@ -51,6 +52,14 @@ pub fn Finding.worst(self) -> read Impact? { @impacts.first() }
 
 pub fn height_at(mooring: Mooring, wake: Wake, shore: Shore, now: F64) -> Int {
   measure(wake, shore, mooring.place(), now).extremes().height_mm()
+}
+
+// Where no land reflects, no height is greater than with no land.
+pub proof fn shelter_never_adds(mooring: Mooring, wake: Wake, pieces: [Piece], now: F64) {
+  require every piece in pieces { piece.reflect == 0.0 }
+
+  claim height_at(mooring, wake, Shore.of(pieces), now)
+    <= height_at(mooring, wake, Shore.of([]), now)
 }
 
 pub fn investigate(mooring: Mooring, wakes: [Wake], shore: Shore, now: F64) -> Finding {

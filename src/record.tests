@@ -79,3 +79,54 @@ test "beside a wall, a record is the boat's waves plus its mirror image's, times
     expect F64(spell.levels[sample]).is_near(expected, 1e-4)
   }
 }
+
+// A pile that stands between a boat's track and a mooring, and is this many meters across.
+data Pile { x: u8, y: Offshore, size: Offshore }
+type Offshore = Int where 1 <= it <= 12
+type Piles = List<Pile> where 1 <= it.size <= 3
+
+fn height_of(levels: [F64]) -> F64 {
+  max(levels.max() else 0.0, 0.0) - min(levels.min() else 0.0, 0.0)
+}
+
+test "direct waves are scaled down to open water's height, and echoes are added as they are" (
+  piles: Piles,
+  x: u8,
+  now: u8,
+  is_slow: Bool,
+  has_wall: Bool,
+) {
+  (place, end) = (vec2(F64(x) / 4.0 + 20.0, 30.0), 70.0 - F64(now) / 4.0)
+  wake = shed(boat("a", 30.0, [(0, 0, 0), (if is_slow { 40 } else { 16 }, 80, 0)]), end)
+  var pieces = piles.map(pile => {
+    west = 20 + Int(pile.x) / 4
+    block("Pile", (west, pile.y), (west + pile.size, pile.y + pile.size))
+  })
+
+  if has_wall { pieces.push(block("Wall", (-900, 35), (900, 90), 0.6)) }
+  shore = Shore.of(pieces)
+  var direct = Wake { ..wake, trains: [] }, echoes = copy direct
+  for train in wake.trains {
+    for route in shore.routes(train.origin, place) {
+      edit arriving = if route.source == train.origin { direct } else { echoes }
+      arriving.trains.push(Train {
+        ..train,
+        origin: route.source,
+        volume: train.volume * route.share,
+      })
+    }
+  }
+
+  open = measure(wake, Shore {}, place, end).extremes()
+  record = measure(wake, shore, place, end)
+  if not has_wall { expect record.extremes().height_mm() <= open.height_mm() }
+
+  spell = record.spells.first() else return
+  levels = List.filled_by(spell.levels.size, at => plain_level(direct, place, spell.time_of(at)))
+  limit = F64(open.crest - open.trough)
+  share = if height_of(levels) > limit { limit / height_of(levels) } else { 1.0 }
+  for sample in 0..spell.levels.size by 7 {
+    expected = share * levels[sample] + plain_level(echoes, place, spell.time_of(sample))
+    expect F64(spell.levels[sample]).is_near(expected, 1e-4)
+  }
+}
