@@ -17,6 +17,7 @@ None.
 11. No boat is ever drawn or reported on after it has run aground, which is when the line from its bow to its stern first touches land, waits and drifts included. What it would hit after the report's end is no mistake.
 12. `--until` changes no pixel of the picture, in either kind of file. Only the colors of the names over it may differ.
 13. The report and the chart always cover the same time and blame the same boats.
+14. Shelter never adds. Where a boat's direct waves at a mooring have a greater height than its waves would have there with no land, they're scaled down to that height, in the report and the chart. Its echoes are then added, unscaled. So where no land reflects, no height is greater than with no land.
 
 ## Other rules
 - The report's end is `--until`, or else the moment shown. A mooring's record stops there, so waves still on their way aren't counted. Boats go on until then, and one that sets out after the moment shown counts like any other.
@@ -36,6 +37,7 @@ None.
 - A boat that waits sheds nothing, and a move of under 1e-100 m counts as a wait. If its course begins with a wait, it points along its `heading`, or else east, until it moves. A `heading` is 0 to 360 degrees, and does nothing if the course begins with a move. The hull turns to its first move at once, about its bow, and only where it lay and where it then points are checked for grounding.
 - A leg that's written just on a limit counts as on it, however its numbers are rounded as they're read.
 - A wave height is for one boat alone, with its echoes, from its highest crest to its lowest trough in the whole record. Boats under 5 mm aren't listed or charted.
+- Direct waves are scaled by one factor for the whole record, from the two heights at the report's end. So a later end can change how high the chart shows the earlier waves.
 - Waves fade out completely in 100 × sqrt(length / g) seconds, which is about three minutes for a 30 m boat.
 - A strip's words are wrapped at spaces, and the strip grows to hold them. A word that's too long for a row is split, with no hyphen. The viewer chooses the font, so rows leave room for a wide one.
 - Names on the picture itself may overlap.

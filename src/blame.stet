@@ -58,8 +58,10 @@ pub fn height_at(mooring: Mooring, wake: Wake, shore: Shore, now: F64) -> Int {
 pub proof fn shelter_never_adds(mooring: Mooring, wake: Wake, pieces: [Piece], now: F64) {
   require every piece in pieces { piece.reflect == 0.0 }
 
-  claim height_at(mooring, wake, Shore.of(pieces), now)
-    <= height_at(mooring, wake, Shore.of([]), now)
+  claim if height_at(mooring, wake, Shore.of(pieces), now) returns sheltered
+      and height_at(mooring, wake, Shore.of([]), now) returns open {
+    sheltered <= open
+  }
 }
 
 pub fn investigate(mooring: Mooring, wakes: [Wake], shore: Shore, now: F64) -> Finding {

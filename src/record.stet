@@ -44,28 +44,68 @@ fn passage(band: Band, distance_squared: F64) -> (F64, F64)? {
   if arrives >= leaves { none } else { (arrives, leaves) }
 }
 
-// Adds a train as it comes over open water. It's no older than any that was added before.
-fn Record.add(edit self, train: Train, band: Band, place: Point, now: F64) {
-  distance_squared = (place - train.origin).length_squared()
-  (arrives, leaves) = passage(band, distance_squared) else return
+// Makes sure that the last spell has samples for a train, which is no older than any before it.
+// Returns the first of them and the one after the last, or none if it's out of reach.
+fn Record.make_room(edit self, train: Train, band: Band, place: Point, now: F64) -> (Int, Int)? {
+  (arrives, leaves) = try passage(band, (place - train.origin).length_squared())
   interval = band.shortest_period() / samples_per_shortest_period
   if not (@spells.last() is some(last) and train.born <= last.time_of(last.levels.size)) {
     @spells.push(Spell { start: train.born, interval, levels: [] })
   }
 
   edit spell = @spells[@spells.size - 1]
-  first = spell.count_by(min(train.born + arrives, now))
   end = spell.count_by(min(train.born + leaves, now))
   if end > spell.levels.size { spell.levels.grow_to(end, 0.0) }
+  (spell.count_by(min(train.born + arrives, now)), end)
+}
+
+// Adds a train as it comes over open water.
+fn Record.add(edit self, train: Train, band: Band, place: Point, now: F64) {
+  (first, end) = @make_room(train, band, place, now) else return
+  edit spell = @spells[@spells.size - 1]
   first_age = F32(spell.time_of(first) - train.born)
   add_train(
     edit spell.levels[first..end],
     band,
     train.volume,
-    F32(distance_squared),
+    F32((place - train.origin).length_squared()),
     first_age,
-    F32(interval),
+    F32(spell.interval),
   )
+}
+
+// Adds a record that has samples at the same times.
+fn Record.add_levels(edit self, other: Record) {
+  for index, edit spell in @spells {
+    for sample, edit level in spell.levels { level += other.spells[index].levels[sample] }
+  }
+}
+
+fn Record.scale(edit self, share: F32) {
+  for edit spell in @spells {
+    for edit level in spell.levels { level *= share }
+  }
+}
+
+// Scales the levels down to another record's height, if they're higher.
+fn Record.lower_to(edit self, limit: Extremes) {
+  claim @extremes().height_mm() <= limit.height_mm()
+  claim @spells.size == old @spells.size
+
+  height = @extremes().height()
+  if height > limit.height() { @scale(limit.height() / height) }
+
+  // Rounding can leave them a hair higher, and that could be printed as a millimeter more.
+  while @extremes().height_mm() > limit.height_mm() { @scale(1.0 - F32.epsilon()) }
+}
+
+fn in_open_water(wake: Wake, place: Point, now: F64) -> Record {
+  var record = Record { spells: [] }
+  for train in wake.trains {
+    if train.born <= now { record.add(train, wake.band, place, now) }
+  }
+
+  record
 }
 
 // Records from the boat's first wave up to `now`, echoes included.
@@ -75,7 +115,16 @@ pub fn measure(wake: Wake, shore: Shore, place: Point, now: F64) -> Record {
     result.spells.is_empty()
   }
 
-  var record = Record { spells: [] }
+  claim if shore.sides.is_empty() { identical(result, in_open_water(wake, place, now)) }
+  claim if shore.mirrors.is_empty() {
+    result.extremes().height_mm() <= in_open_water(wake, place, now).extremes().height_mm()
+  }
+
+  open = in_open_water(wake, place, now)
+  if shore.sides.is_empty() { return open }
+
+  // Each makes room for the other's trains, so that their samples are at the same times.
+  var direct = Record { spells: [] }, echoes = Record { spells: [] }
   for train in wake.trains {
     // An echo has farther to come, so it's out of reach if the train is.
     if train.born > now or passage(wake.band, (place - train.origin).length_squared()) is none {
@@ -84,11 +133,21 @@ pub fn measure(wake: Wake, shore: Shore, place: Point, now: F64) -> Record {
 
     for route in shore.routes(train.origin, place) {
       arrival = Train { ..train, origin: route.source, volume: train.volume * route.share }
-      record.add(arrival, wake.band, place, now)
+      if route.source == train.origin {
+        direct.add(arrival, wake.band, place, now)
+        _ = echoes.make_room(arrival, wake.band, place, now)
+      } else {
+        echoes.add(arrival, wake.band, place, now)
+        _ = direct.make_room(arrival, wake.band, place, now)
+      }
     }
   }
 
-  record
+  // A boat's trains mostly cancel each other, so those that land lets through can add up to more
+  // than all of them would.
+  direct.lower_to(open.extremes())
+  if not shore.mirrors.is_empty() { direct.add_levels(echoes) }
+  direct
 }
 
 // The highest and lowest levels, counting still water, and when the highest came.
@@ -125,13 +184,16 @@ pub fn Record.extremes(self) -> Extremes {
   found
 }
 
-// The wave height, from the highest crest to the lowest trough, to the nearest millimeter.
+// The wave height, from the highest crest to the lowest trough.
+fn Extremes.height(self) -> F32 { @crest - @trough }
+
+// The same, to the nearest millimeter.
 pub fn Extremes.height_mm(self) -> Size {
   claim if 0.0 <= @crest <= 1000.0 and -1000.0 <= @trough <= 0.0 {
     (F64(result) - F64(@crest - @trough) * 1000.0).abs() <= 0.501
   }
 
-  millimeters = (F64(@crest - @trough) * 1000.0).round()
+  millimeters = (F64(@height()) * 1000.0).round()
   Size.of(millimeters.to_int() else panic("levels are finite"))
     else panic("a crest is above a trough")
 }

@@ -15,6 +15,9 @@ pub fn Shore.of(pieces: [Piece]) -> Shore {
     }
   }
 
+  claim if pieces.is_empty() { result.sides.is_empty() }
+  claim if pieces.all(piece => piece.reflect == 0.0) { result.mirrors.is_empty() }
+
   Shore { sides: pieces.flat_map(piece => piece.sides()), mirrors: mirrors_of(pieces) }
 }
 

@@ -18,3 +18,7 @@ seconds, *drawn = draw(example["land"])
 assert seconds <= 10 * open_seconds, (seconds, open_seconds)
 assert drawn[0] != open_water[0] and drawn[1] != open_water[1]
 assert list(draw(example["land"][::-1])[1:]) == drawn
+
+# Eel Island is at the edge of a shadow, where shelter mustn't add.
+report = subprocess.run([os.environ["PROGRAM"], "scene.json"], check=True, capture_output=True, text=True).stdout
+assert "Eel Island: rocked most by Delta Belle\n  0.362 m" in report, report
