@@ -685,3 +685,25 @@ test "at a shadow's edge, an echo is added unscaled" with scenarios {
       == "Edge: rocked most by Belle\n  0.412 m  Belle, highest at 50 s\n"
   })
 }
+
+test "a slow barge has the same low waves on its track, with two waypoints or thousands"
+    with scenarios {
+  legs = each(1, 6000)
+  waypoints = List.filled_by(legs + 1, at => {
+    (600.0 * F64(at) / F64(legs), 300.0 * F64(at) / F64(legs), 0.0)
+  })
+
+  with_tool(() => {
+    expect finding([float_boat_json("Barge", waypoints, 30)], ("Dock", 150, 0))
+      .starts_with("Dock: rocked most by Barge\n  0.016 m  Barge")
+  })
+}
+
+test "a barge that creeps over a mooring isn't blamed for it" with scenarios {
+  barge = boat_json("Barge", [(0, 0, 0), (300, 30, 0)], 30)
+  skiff = boat_json("Skiff", [(200, -100, 48), (240, 180, 48)], 6)
+  with_tool(() => {
+    expect finding([barge, skiff], ("Dock", 15, 0))
+      == "Dock: rocked most by Skiff\n  0.007 m  Skiff, highest at 239.1 s\n"
+  })
+}
