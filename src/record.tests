@@ -1,5 +1,7 @@
 import vectors { vec2 }
+import ./course { Waypoint }
 import ./helpers { block, boat, plain_level }
+import ./scene { Boat }
 import ./wake { shed }
 
 fn passing(length: F64, now: F64) -> Wake {
@@ -128,5 +130,60 @@ test "direct waves are scaled down to open water's height, and echoes are added 
   for sample in 0..spell.levels.size by 7 {
     expected = share * levels[sample] + plain_level(echoes, place, spell.time_of(sample))
     expect F64(spell.levels[sample]).is_near(expected, 1e-4)
+  }
+}
+
+// A straight, steady run to the east. `pace` is its Froude number in hundredths, which is about 28
+// for the slower of the examples' boats. `tenths` are of the boat's length.
+data Run { size: u8, pace: Pace, tenths: Tenths }
+type Pace = Int where 1 <= it <= 60
+type Tenths = Int where 2 <= it <= 15
+
+fn Run.length(self) -> F64 { [30.0, 1000.0, 100.0, 6.0][Int(@size) % 4] }
+fn Run.meters(self) -> F64 { @length() * F64(@tenths) / 10.0 }
+fn Run.seconds(self) -> F64 { @meters() / (F64(@pace) / 100.0 * (9.81 * @length()).sqrt()) }
+
+// The legs are alike if `unevenness` is 0, and otherwise they're long and short by turns.
+fn Run.with_legs(self, count: Int, unevenness: F64) -> Boat {
+  course = List.filled_by(count + 1, at => {
+    done = (F64(at) + if at % 2 == 1 and at < count { unevenness } else { 0.0 }) / F64(count)
+    Waypoint { time: @seconds() * done, x: @meters() * done, y: 0.0 }
+  })
+
+  Boat { name: "a", length: @length(), course }
+}
+
+test "a straight, steady run has the same heights, however many waypoints it has" (
+  run: Run,
+  legs: u16,
+  unevenness: u8,
+  along: u8,
+  off: u8,
+  moment: u8,
+) {
+  set_time_limit(120s)
+  length = run.length()
+  boats = [run.with_legs(1, 0.0), run.with_legs(2 + Int(legs) % 1500, F64(unevenness % 4) / 4.0)]
+  if boats.any(given => course.legs(given.course, length).any(leg => leg.is_drift())) { return }
+
+  // Moorings crowd toward the track, from behind the first stern to beyond the last bow.
+  x = (run.meters() + 1.4 * length) * F64(along) / 255.0 - 1.2 * length
+  places = [vec2(x, length * (F64(off) / 255.0).powi(3)), vec2(x, 0.0), vec2(run.meters(), 0.0)]
+
+  // NOTES.md says why a report can't end in mid-wave for a fast boat, or just after a start.
+  band = Band.of_hull(length)
+  var ends: List<F64> = [run.seconds() + band.lifetime]
+  if run.pace <= 23 {
+    for time in [run.seconds(), run.seconds() * F64(moment) / 255.0] {
+      ends.push(max(time, band.shortest_period()))
+    }
+  }
+
+  for end in ends {
+    wakes = boats.map(given => shed(given, end))
+    for place in places {
+      heights = wakes.map(wake => F64(measure(wake, Shore {}, place, end).extremes().height()))
+      expect heights[0].is_near(heights[1], max(0.15 * max(heights[0], heights[1]), 0.001))
+    }
   }
 }
