@@ -1,7 +1,7 @@
 # Notes
 
 ## Open questions
-None.
+- **May a fast boat's heights change, so that rule 15 holds for a report that ends in mid-wave?** A record's last sample can be up to 0.15 s before the report's end, for a 30 m boat, and how far depends on the waypoints. If a wave is still rising then, as it is under the bow, two ways to write one run can differ by half or more. That's mended for a boat that sets off slowly. Fast boats were to keep their answers, so it isn't for them. Mending it would move many of their heights by a millimeter or so, and their times by a tenth of a second.
 
 ## Rules that must always hold
 1. A boat makes no waves from parts of its course that it hasn't reached yet. The waypoint that it's steering for may shape that leg's curve, and no later one may.
@@ -18,12 +18,14 @@ None.
 12. `--until` changes no pixel of the picture, in either kind of file. Only the colors of the names over it may differ.
 13. The report and the chart always cover the same time and blame the same boats.
 14. Shelter never adds. Where a boat's direct waves at a mooring have a greater height than its waves would have there with no land, they're scaled down to that height, in the report and the chart. Its echoes are then added, unscaled. So where no land reflects, no height is greater than with no land.
+15. In open water, a straight, steady run with no drifts gives the same heights, to 15 percent or a millimeter, however many waypoints it has. The exceptions are the open question's, and a report that ends within sqrt(length / g) / 2 seconds of the start, since a step's trains aren't shed until it ends.
 
 ## Other rules
 - The report's end is `--until`, or else the moment shown. A mooring's record stops there, so waves still on their way aren't counted. Boats go on until then, and one that sets out after the moment shown counts like any other.
 - An `--until` that's earlier than the moment shown is refused, and one that's equal to it does nothing.
 - The chart spans only the times when some listed boat's waves were recorded. With a later `--until`, each strip has an upright mark at the moment shown, if that's within those times, ends included. A moment before or after them gets none. The words that say what it is are beside the chart's heading. The scale's caption gives the moment shown.
-- Heights are sampled. Beside a track they're good to about 5 percent, and right under a slow boat to about 15, so README.md has to warn of close calls.
+- Heights are sampled. Beside a track they're good to about 5 percent, and right under a boat to about 15, so README.md has to warn of close calls.
+- A leg is slow if it's under about 0.24 × sqrt(g × length), which is 4 m/s for a 30 m boat. It sheds trains as often as one at that speed.
 - Heights are compared in whole millimeters, as they're printed. In a tie, the name that sorts first is blamed, and the report names the others as tied.
 - The water is deep and still, right up to the shore. Only land shelters or reflects, and hulls don't.
 - Foam is sheltered as waves are, and doesn't bounce. Hulls, their shadows and buoys are drawn whole, over any land.
@@ -45,4 +47,4 @@ None.
 - Slopes are exaggerated so that faint waves show, and a sun above 50 degrees shades as if it were at 50. Waves that are too fine for the pixels are left out of the picture, but not out of the records.
 - Any kind of space at a name's end is ignored when names are compared, such as a no-break space. A name is still shown and sorted as it's written.
 - A course needs two or more waypoints with rising times. An unknown field is an error.
-- The spec gives no limits, so these are only what the arithmetic and memory need: boats of 0.1 to 1,000 m, places within 100,000 km of 0, times within 10 billion seconds of 0, and 16,384 pixels a side. A boat is refused if it would shed over 10 million trains by the report's end, which is about ten days' running for a 30 m boat.
+- The spec gives no limits, so these are only what the arithmetic and memory need: boats of 0.1 to 1,000 m, places within 100,000 km of 0, times within 10 billion seconds of 0, and 16,384 pixels a side. A boat is refused if it would shed over 10 million trains by the report's end, which is about ten days' running for a 30 m boat. The extra trains of slow legs don't count.

@@ -14,9 +14,22 @@ pub data Spell { start: F64, interval: F64, levels: List<F32> }
 // The water is flat between spells, so a long wait takes no room.
 pub data Record { spells: List<Spell> }
 
+// The last sample decides the height of a wave that's still rising when a record ends. So a slow
+// boat's samples are timed from when it set off, which doesn't depend on its waypoints as a train's
+// birth does. Doing that for a fast boat would change its heights, which are to stay as they are.
+fn Spell.beginning_with(train: Train, wake: Wake) -> Spell {
+  interval = wake.band.shortest_period() / samples_per_shortest_period
+  origin = wake.slow_start else train.born
+  Spell {
+    start: origin + ((train.born - origin) / interval).ceil() * interval,
+    interval,
+    levels: [],
+  }
+}
+
 pub fn Spell.time_of(self, sample: Int) -> F64 { @start + F64(sample) * @interval }
 
-// Returns how many samples are taken up to this time, which isn't before the start.
+// Returns how many samples are taken up to this time, which may be just before the start.
 fn Spell.count_by(self, time: F64) -> Int {
   ((time - @start) / @interval + 1.0).to_int() else panic("a scene's times are finite")
 }
@@ -46,11 +59,10 @@ fn passage(band: Band, distance_squared: F64) -> (F64, F64)? {
 
 // Makes sure that the last spell has samples for a train, which is no older than any before it.
 // Returns the first of them and the one after the last, or none if it's out of reach.
-fn Record.make_room(edit self, train: Train, band: Band, place: Point, now: F64) -> (Int, Int)? {
-  (arrives, leaves) = try passage(band, (place - train.origin).length_squared())
-  interval = band.shortest_period() / samples_per_shortest_period
+fn Record.make_room(edit self, train: Train, wake: Wake, place: Point, now: F64) -> (Int, Int)? {
+  (arrives, leaves) = try passage(wake.band, (place - train.origin).length_squared())
   if not (@spells.last() is some(last) and train.born <= last.time_of(last.levels.size)) {
-    @spells.push(Spell { start: train.born, interval, levels: [] })
+    @spells.push(Spell.beginning_with(train, wake))
   }
 
   edit spell = @spells[@spells.size - 1]
@@ -60,13 +72,13 @@ fn Record.make_room(edit self, train: Train, band: Band, place: Point, now: F64)
 }
 
 // Adds a train as it comes over open water.
-fn Record.add(edit self, train: Train, band: Band, place: Point, now: F64) {
-  (first, end) = @make_room(train, band, place, now) else return
+fn Record.add(edit self, train: Train, wake: Wake, place: Point, now: F64) {
+  (first, end) = @make_room(train, wake, place, now) else return
   edit spell = @spells[@spells.size - 1]
   first_age = F32(spell.time_of(first) - train.born)
   add_train(
     edit spell.levels[first..end],
-    band,
+    wake.band,
     train.volume,
     F32((place - train.origin).length_squared()),
     first_age,
@@ -102,7 +114,7 @@ fn Record.lower_to(edit self, limit: Extremes) {
 fn in_open_water(wake: Wake, place: Point, now: F64) -> Record {
   var record = Record { spells: [] }
   for train in wake.trains {
-    if train.born <= now { record.add(train, wake.band, place, now) }
+    if train.born <= now { record.add(train, wake, place, now) }
   }
 
   record
@@ -134,11 +146,11 @@ pub fn measure(wake: Wake, shore: Shore, place: Point, now: F64) -> Record {
     for route in shore.routes(train.origin, place) {
       arrival = Train { ..train, origin: route.source, volume: train.volume * route.share }
       if route.source == train.origin {
-        direct.add(arrival, wake.band, place, now)
-        _ = echoes.make_room(arrival, wake.band, place, now)
+        direct.add(arrival, wake, place, now)
+        _ = echoes.make_room(arrival, wake, place, now)
       } else {
-        echoes.add(arrival, wake.band, place, now)
-        _ = direct.make_room(arrival, wake.band, place, now)
+        echoes.add(arrival, wake, place, now)
+        _ = direct.make_room(arrival, wake, place, now)
       }
     }
   }

@@ -11,10 +11,18 @@ import ./waves { Band, Train }
 pub data Hull { length: F64, bow: Point, heading: Direction }
 
 // Where a boat is now, and all that it has shed so far, oldest first.
-pub data Wake { name: Text, hull: Hull, band: Band, trains: List<Train> }
+pub data Wake {
+  name: Text,
+  hull: Hull,
+  band: Band,
+  trains: List<Train> = [],
+  slow_start: F64? = none,  // When it first moved, if it set off slowly.
+  extra_trains: F64 = 0.0,  // How many of the trains it shed only for being slow.
+}
 
-// This many take 320 MB. A 30 m boat sheds them in about ten days at 5 m/s.
-const max_trains = 10_000_000
+// This many take 320 MB. A 30 m boat sheds them in about ten days at 5 m/s. A slow boat's extra
+// trains don't count, so it may have up to four times as many.
+const max_trains = 10_000_000.0
 
 pub data TooLong { boat: Text }
 
@@ -72,10 +80,26 @@ pub fn Hull.sail(edit self, leg: Leg, from: F64, to: F64) {
 
 // Steps have to be short enough that even the shortest waves of two neighbors are less than a cycle
 // apart. Otherwise they would add up where the real waves cancel.
+fn steps_for_cycles(leg: Leg, band: Band) -> F64 {
+  leg.duration() / band.shortest_period() + leg.length_bound() * band.highest / tau
+}
+
+// Right on the track, a train has passed within two of its shortest periods, so trains have to
+// overlap there too. That takes more steps for a slow boat, such as one of 30 m at under 4 m/s.
+const least_steps_per_period = 4.0
+
+fn steps_for_track(leg: Leg, band: Band) -> F64 {
+  least_steps_per_period * leg.duration() / band.shortest_period()
+}
+
+fn is_slow(leg: Leg, band: Band) -> Bool {
+  steps_for_track(leg, band) > steps_for_cycles(leg, band)
+}
+
 pub fn step_count(leg: Leg, band: Band) -> Int {
   if leg.is_drift() { return 0 }
-  cycles = leg.duration() / band.shortest_period() + leg.length_bound() * band.highest / tau
-  cycles.ceil().to_int() else panic("a scene's ranges keep this small enough")
+  max(steps_for_cycles(leg, band), steps_for_track(leg, band)).ceil().to_int()
+    else panic("a scene's ranges keep this small enough")
 }
 
 // Returns the middle and the end of one of a leg's steps.
@@ -99,6 +123,7 @@ fn Wake.follow(edit self, leg: Leg, now: F64) {
   }
 
   count = step_count(leg, @band)
+  extra_per_step = 2.0 * (1.0 - steps_for_cycles(leg, @band).ceil() / F64(count))
   var step_start = leg.from.time
   for step in 0..count {
     invariant identical(@hull.length, old @hull.length)
@@ -106,7 +131,7 @@ fn Wake.follow(edit self, leg: Leg, now: F64) {
 
     (born, step_end) = times_of_step(leg, step, count)
     if born > now or step_end > now { break }
-    if @trains.size >= max_trains { fail TooLong { boat: @name } }
+    if F64(@trains.size) - @extra_trains >= max_trains { fail TooLong { boat: @name } }
 
     start = @hull.bow
     @hull.sail(leg, step_start, born)
@@ -122,6 +147,7 @@ fn Wake.follow(edit self, leg: Leg, now: F64) {
     proof one_more_pair(leg, @hull.length, now, old @trains, @trains, at_bow, at_stern)
     @trains.push(at_bow)
     @trains.push(at_stern)
+    @extra_trains += extra_per_step
   }
 
   @hull.sail(leg, step_start, min(now, leg.to.time))
@@ -201,7 +227,8 @@ pub fn shed(boat: Boat, now: F64) -> Wake {
   first_move = legs.first_where(leg => leg.from.time <= now and not leg.is_drift())
   heading = first_move?.leaving else resting_heading(boat)
   hull = Hull { length: boat.length, bow: boat.course[0].place(), heading }
-  var wake = Wake { name: boat.name, hull, band: Band.of_hull(boat.length), trains: [] }
+  var wake = Wake { name: boat.name, hull, band: Band.of_hull(boat.length) }
+  if first_move is some(leg) and is_slow(leg, wake.band) { wake.slow_start = leg.from.time }
   for index, leg in legs {
     invariant has_sailed(legs, index, now, wake.hull.bow)
     invariant identical(wake.hull.length, boat.length)

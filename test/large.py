@@ -41,3 +41,9 @@ assert (too_long.returncode, too_long.stdout) == (2, ""), too_long
 assert "the course of Ferry is too long" in too_long.stderr
 too_long_later = run(circling(11), dock, "--at", "60", "--until", "1e10")
 assert (too_long_later.returncode, too_long_later.stderr) == (2, too_long.stderr), too_long_later
+
+# A slow boat's extra trains don't count toward the limit. This one sheds 12 million in all.
+creeping = [{"name": "Barge", "length": 30,
+             "course": [{"time": 0, "x": 0, "y": 0}, {"time": 15 * 86400, "x": 600000, "y": 0}]}]
+slowest = run(creeping, [{"name": "Dock", "x": 330, "y": 0}])
+assert slowest.returncode == 0 and "Dock: rocked most by Barge" in slowest.stdout, slowest
