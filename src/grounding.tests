@@ -1,5 +1,5 @@
 import ./course { Waypoint }
-import ./helpers { Siting, block, boat, piece, study_of }
+import ./helpers { Siting, block, boat, hooking_barge, piece, study_of }
 import ./land { Corner }
 
 fn aground(boats: [Boat], pieces: [Piece], now: F64) -> Aground? {
@@ -78,6 +78,13 @@ test "a boat leaves a quay cleanly by a short move along it first, if its turn i
 test "a boat that backs can run aground stern first" {
   ferry = boat("a", 30.0, [(0, 0, 0), (20, 100, 0), (60, -100, 0)])
   expect_touch_at(44.0, ferry, [block("Bank", (-90, -9), (-50, 9))])
+}
+
+test "in a short, sharp turn, the stern hits a pier that it sweeps to the north of the bow" {
+  pace = each(1.0, 4.0)
+  barge = hooking_barge(each(60.0, 150.0), pace)
+  expect aground([barge], [block("Pier", (0, 40), (3, 43))], 999.0) is some(found)
+    and 100.0 < found.time * pace < 102.0
 }
 
 test "of several boats and pieces, the first to touch are named" {

@@ -11,6 +11,13 @@ pub fn boat(name: Str, length: F64, waypoints: [(Int, Int, Int)]) -> Boat {
   Boat { name, length, course }
 }
 
+// Runs east, and then turns right by 63 and 117 degrees on legs of about 2 m, from 100 s to 102 s
+// divided by `pace`.
+pub fn hooking_barge(length: F64, pace: F64) -> Boat {
+  given = boat("a", length, [(0, -200, 0), (100, 0, 0), (101, 1, -2), (102, -1, -2)])
+  Boat { ..given, course: given.course.map(at => Waypoint { ..at, time: at.time / pace }) }
+}
+
 pub fn piece(name: Str, corners: [(Int, Int)], reflect: F64 = 0.0) -> Piece {
   Piece { name, reflect, outline: corners.map(((x, y)) => Corner { x: F64(x), y: F64(y) }) }
 }

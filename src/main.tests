@@ -707,3 +707,17 @@ test "a barge that creeps over a mooring isn't blamed for it" with scenarios {
       == "Dock: rocked most by Skiff\n  0.007 m  Skiff, highest at 239.1 s\n"
   })
 }
+
+test "a barge in a short, sharp turn is never aground on a pier that it clears" with scenarios {
+  (length, pier) =
+    each((60, block("Pier", (36, -36), (39, -33))), (150, block("Pier", (90, -90), (93, -87))))
+  pace = each(1.0, 4.0)
+  waypoints = [(0.0, -200.0, 0.0), (100.0, 0.0, 0.0), (101.0, 1.0, -2.0), (102.0, -1.0, -2.0)]
+  barge = float_boat_json("Barge", waypoints.map(((time, x, y)) => (time / pace, x, y)), length)
+  with_tool(() => {
+    for options in ["--at {101.45 / pace}", "--at {101.5 / pace}", ""] {
+      expect reported(scene_of([barge], [], [pier]), options)
+        == "There are no moorings to report on.\n"
+    }
+  })
+}

@@ -1,5 +1,5 @@
 import ./course { Waypoint }
-import ./helpers { boat, plain_level, study_of }
+import ./helpers { boat, hooking_barge, plain_level, study_of }
 import ./scene { Azimuth }
 
 // A 30 m boat that has run east at 5 m/s, and whose bow is at the origin at time 0.
@@ -597,4 +597,16 @@ test "a heading changes no wave, and no hull that has moved" (
   headed = shed(Boat { ..given, heading: F64(bearing) }, now)
   expect headed.trains == plain.trains
   if moves[0].run is not :wait or not plain.trains.is_empty() { expect headed == plain }
+}
+
+test "in a short, sharp turn a hull swings smoothly around, with its stern to the north" {
+  (length, last_bearing) = each((60.0, 237.0), (150.0, 235.0))
+  pace = each(1.0, 2.0, 4.0)
+  bearings = List.filled_by(101, step => {
+    heading = shed(hooking_barge(length, pace), (100.0 + F64(step) / 50.0) / pace).hull.heading
+    180.0 + (-heading.x).atan2(-heading.y).to_degrees()
+  })
+
+  expect bearings[0].is_near(90.0, 0.1) and bearings[100].is_near(last_bearing, 1.0)
+  for step in 1..=100 { expect -0.01 < bearings[step] - bearings[step - 1] < 10.0 }
 }
