@@ -1,5 +1,5 @@
 import ./course { Waypoint }
-import ./helpers { Siting, block, boat, hooking_barge, piece, study_of }
+import ./helpers { Jink, Jinks, Siting, block, boat, hooking_barge, jinking, piece, study_of }
 import ./land { Corner }
 
 fn aground(boats: [Boat], pieces: [Piece], now: F64) -> Aground? {
@@ -172,5 +172,32 @@ test "no train is shed from land, even by a boat that creeps around a tight turn
     if trains.is_empty() { continue }
     train = trains[Int(pick) % trains.size]
     expect aground([given], [speck(train.origin)], 1e4) is some(found) and found.time <= train.born
+  }
+}
+
+test "in any tight maneuver, a boat that's refused at one moment is refused at every later one" (
+  jinks: Jinks,
+  leg: u8,
+) {
+  given = jinking(jinks)
+  at = 1 + Int(leg) % jinks.size
+  (from, to) = (given.course[at].time, given.course[at + 1].time)
+  times = List.filled_by(25, step => from + (to - from) * F64(step) / 24.0)
+  hulls = times.map(time => drawn_at(given, time))
+
+  // A hull that swings out and back is likeliest to be missed, so each rock is at a far point.
+  for step in 1..24 {
+    (before, hull, after) = (hulls[step - 1], hulls[step], hulls[step + 1])
+    swing = before.heading.cross(hull.heading)
+    if step != 12 and swing * hull.heading.cross(after.heading) >= 0.0 { continue }
+
+    // The stern goes past the rock by twice what README.md allows for a graze.
+    passed = hulls[..step].last_where(other => other.heading.cross(hull.heading).abs() > 0.005)
+      else continue
+    place = hull.bow.mix(hull.stern(), 0.9).mix(passed.bow.mix(passed.stern(), 0.9), 0.5)
+    if aground([given], [speck(place)], times[step]) is none { continue }
+    for later in times[step..] + [1e4] {
+      expect aground([given], [speck(place)], later) is not none
+    }
   }
 }

@@ -1,5 +1,5 @@
 import ./course { Waypoint }
-import ./helpers { boat, hooking_barge, plain_level, study_of }
+import ./helpers { Jink, Jinks, boat, hooking_barge, jinking, plain_level, study_of }
 import ./scene { Azimuth }
 
 // A 30 m boat that has run east at 5 m/s, and whose bow is at the origin at time 0.
@@ -609,4 +609,29 @@ test "in a short, sharp turn a hull swings smoothly around, with its stern to th
 
   expect bearings[0].is_near(90.0, 0.1) and bearings[100].is_near(last_bearing, 1.0)
   for step in 1..=100 { expect -0.01 < bearings[step] - bearings[step - 1] < 10.0 }
+}
+
+// A hull turns no faster than its track does, or than its bow can pivot it about its middle.
+fn expect_no_jump(given: Boat) {
+  var before = shed(given, 0.0).hull
+  for leg in course.legs(given.course, given.length) {
+    var travel = leg.leaving
+    for step in 1..=200 {
+      time = min(leg.from.time + leg.duration() * F64(step) / 200.0, leg.to.time)
+      hull = shed(given, time).hull
+      pivot = 2.2 * (hull.bow - before.bow).length() / given.length
+      turn = (leg.direction_at(time) - travel).length()
+      expect (hull.heading - before.heading).length() <= turn + pivot + 1e-4
+      (before, travel) = (hull, leg.direction_at(time))
+    }
+  }
+}
+
+test "a hull never jumps, however tightly it maneuvers" (jinks: Jinks) {
+  expect_no_jump(jinking(jinks))
+}
+
+test "nor does it jump as its track bends into dead astern, or out of it" (jinks: Jinks, off: i8) {
+  reversal = Jink { turn: 180 - Int(off).abs() / 4, size: 2, is_slow: false }
+  expect_no_jump(jinking([reversal][..] + jinks))
 }
