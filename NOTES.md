@@ -19,6 +19,7 @@
 13. The report and the chart always cover the same time and blame the same boats.
 14. Shelter never adds. Where a boat's direct waves at a mooring have a greater height than its waves would have there with no land, they're scaled down to that height, in the report and the chart. Its echoes are then added, unscaled. So where no land reflects, no height is greater than with no land.
 15. In open water, a straight, steady run with no drifts gives the same heights, to 15 percent or a millimeter, however many waypoints it has. The exceptions are the open question's, and a report that ends within sqrt(length / g) / 2 seconds of the start, since a step's trains aren't shed until it ends.
+16. A hull never jumps, except to its first move. Apart from the grazes that README.md allows, a boat that's refused as aground at one moment is refused at every later one.
 
 ## Other rules
 - The report's end is `--until`, or else the moment shown. A mooring's record stops there, so waves still on their way aren't counted. Boats go on until then, and one that sets out after the moment shown counts like any other.
@@ -35,7 +36,7 @@
 - A boat that reverses goes astern until its hull swings around. It keeps its heading for as long as its track is within 1 degree of dead astern. That's measured from the hull as it lies, so small bends add up, and a hull that's swinging around pauses if its track curves through dead astern.
 - Where a course lies on the map, which way it faces and when it starts make no difference to its wake.
 - A boat that swings wide goes a little faster on that leg, so as to be on time.
-- In a turn of less than about half a boat's length in radius, the stern skids outward so that the bow still leads.
+- In a turn of less than about half a boat's length in radius, the stern skids outward so that the bow still leads, however short the turn is. Land that it sweeps is hit.
 - A boat that waits sheds nothing, and a move of under 1e-100 m counts as a wait. If its course begins with a wait, it points along its `heading`, or else east, until it moves. A `heading` is 0 to 360 degrees, and does nothing if the course begins with a move. The hull turns to its first move at once, about its bow, and only where it lay and where it then points are checked for grounding.
 - A leg that's written just on a limit counts as on it, however its numbers are rounded as they're read.
 - A wave height is for one boat alone, with its echoes, from its highest crest to its lowest trough in the whole record. Boats under 5 mm aren't listed or charted.

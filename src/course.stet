@@ -101,9 +101,9 @@ pub fn is_too_fast(from: Waypoint, to: Waypoint) -> Bool {
 
 fn Swing.length(self) -> F64 { @radius * @angle.abs() + @run }
 
-fn angle_between(from: Point, to: Point) -> F64 { from.cross(to).atan2(from.dot(to)) }
+pub fn angle_between(from: Point, to: Point) -> F64 { from.cross(to).atan2(from.dot(to)) }
 
-fn turned(direction: Point, angle: F64) -> Point {
+pub fn turned(direction: Point, angle: F64) -> Point {
   direction.rotate(vec2(angle.cos(), angle.sin()))
 }
 
@@ -170,6 +170,24 @@ pub fn Leg.direction_at(self, time: F64) -> Point {
     }
     :drift => vec2(0.0, 0.0)
   }
+}
+
+// Returns how many radians to the left the track turns, from one of this leg's directions to
+// another. It never points straight back along the chord, so a turn of half a circle keeps its
+// sign.
+pub fn Leg.turn_between(self, from: Point, to: Point) -> F64 {
+  angle_between(@chord(), to) - angle_between(@chord(), from)
+}
+
+// A sweep can turn one way and then back. Returns the most radians by which its direction can go
+// beyond those at the two ends of a stretch that takes this long.
+pub fn Leg.overshoot_bound(self, seconds: F64) -> F64 {
+  if @shape is not :sweep { return 0.0 }
+  along = @chord().normalize_or_zero()
+  bend = (@leaving - along).length() + (@arriving - along).length()
+
+  // Over the share that's done, the direction's second derivative is under 16 times the bend.
+  2.0 * bend * (seconds / @duration()).powi(2)
 }
 
 // Returns a distance that the bow wouldn't exceed if it kept its top speed for the whole leg.

@@ -46,6 +46,22 @@ test "the bow is never faster than the leg's bound" (moves: List<Move>) {
   }
 }
 
+test "a leg's direction never overshoots by more than its bound" (moves: List<Move>) {
+  for leg in legs(course_of(moves), boat_length).filter(leg => not leg.is_drift()) {
+    angles = List.filled_by(11, tenths => {
+      leg.turn_between(leg.leaving, leg.direction_at(leg.time_after(tenths)))
+    })
+
+    for tenths in [2, 5, 10] {
+      bound = leg.overshoot_bound(leg.duration() * F64(tenths) / 10.0) + 1e-9
+      for first in 0..=10 - tenths {
+        (a, b) = (angles[first], angles[first + tenths])
+        expect angles[first..first + tenths].all(at => min(a, b) - bound <= at <= max(a, b) + bound)
+      }
+    }
+  }
+}
+
 test "a leg has no jump or corner along its way" (moves: List<Move>) {
   for leg in legs(course_of(moves), boat_length).filter(leg => not leg.is_drift()) {
     places = List.filled_by(1001, step => {

@@ -45,10 +45,13 @@ fn slides_onto(from: Hull, to: Hull, side: Segment) -> Bool {
     })
 }
 
-// Searches part of the step that begins at `start`, and halves it wherever land is near.
+// Searches part of the half step that begins at `start`, and halves it wherever land is near.
 fn touch_between(from: Pose, to: Pose, start: Pose, leg: Leg, sides: [Segment]) -> Touch? {
-  moved =
-    max((to.hull.bow - from.hull.bow).length(), (to.hull.stern() - from.hull.stern()).length())
+  // A stern that skids can swing out and back with the track, and end near where it began.
+  moved = max(
+    (to.hull.bow - from.hull.bow).length(),
+    (to.hull.stern() - from.hull.stern()).length(),
+  ) + from.hull.length * leg.overshoot_bound(to.time - from.time)
 
   // A curve goes farther than the line between its ends, but in one step not twice as far.
   near = sides.filter(side => side.gap_to(keel_of(from.hull)) <= 2.0 * moved + hair)
@@ -96,16 +99,15 @@ fn touch_on_course(boat: Boat, shore: Shore, now: F64) -> Touch? {
     count = wake.step_count(leg, Band.of_hull(boat.length))
     for step in 0..count {
       (born, step_end) = wake.times_of_step(leg, step, count)
-      if step_end > now { break }
+      if born > now { break }
 
-      // The halves are searched apart, so that the very places where trains are shed are tried.
-      midway = pose.sailed_to(leg, born)
-      next = midway.sailed_to(leg, step_end)
-      for (from, to) in [(pose, midway), (midway, next)] {
-        if touch_between(from, to, pose, leg, vicinity.sides) is some(touch) { return touch }
+      for time in [born, step_end] {
+        if time > now { break }
+        next = pose.sailed_to(leg, time)
+        if touch_between(pose, next, pose, leg, vicinity.sides) is some(touch) { return touch }
+        pose = copy next
       }
 
-      pose = copy next
       vicinity.keep_up(pose.hull, shore)
     }
 

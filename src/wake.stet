@@ -3,7 +3,7 @@ part wake_lemmas
 
 import math { tau }
 import vectors { vec2 }
-import ./course { Direction, Leg, Point, is_at }
+import ./course { Direction, Leg, Point, angle_between, is_at, turned }
 import ./scene { Boat, Course }
 import ./waves { Band, Train }
 
@@ -39,12 +39,19 @@ pub fn Hull.stern(self) -> Point { @bow - @heading * @length }
 // A hull going ahead points within 60 degrees of the way that its bow moves. This is the cosine.
 const least_alignment = 0.5
 
-// A hull that's backing keeps its heading while its track is within 1 degree of dead astern. This
-// is the sine.
-const astern_limit = (1.0.to_radians() + course.rounding).sin()
+// A hull that's backing keeps its heading while its track is within 1 degree of dead astern.
+const astern_limit = 1.0.to_radians() + course.rounding
+
+// As the track bends past that limit, the hull takes up the pivot that it held back since the half
+// step began, which is about 0.04 degrees. It does so this many times as fast as the track bends.
+const catch_up = 50.0
 
 fn Hull.is_backing_along(self, travel: Point) -> Bool {
-  @heading.dot(travel) < 0.0 and @heading.cross(travel).abs() <= astern_limit
+  @heading.dot(travel) < 0.0 and @past_astern_limit(travel) == 0.0
+}
+
+fn Hull.past_astern_limit(self, travel: Point) -> F64 {
+  max(angle_between(-@heading, travel).abs() - astern_limit, 0.0)
 }
 
 // Moves the bow along a leg, from where it is at one time to where it is at another.
@@ -55,26 +62,34 @@ fn Hull.is_backing_along(self, travel: Point) -> Bool {
 pub fn Hull.sail(edit self, leg: Leg, from: F64, to: F64) {
   claim identical(@bow, leg.place_at(to)) and identical(@length, old @length)
 
-  (bow, travel, before) = (leg.place_at(to), leg.direction_at(to), @heading)
+  (bow, before) = (leg.place_at(to), @heading)
   if leg.is_drift() {
     @bow = bow
     return
   }
 
+  (set_off, travel) = (leg.direction_at(from), leg.direction_at(to))
+  pivoted = course.direction_of(bow - @middle()) else @heading
+
   // Going astern magnifies any angle to the track, so the least one would spin the hull around.
-  stays_astern = @is_backing_along(travel) and @heading.dot(leg.direction_at(from)) < 0.0
-  if not stays_astern {
-    @heading = course.direction_of(bow - @middle()) else @heading
+  @heading = if @is_backing_along(set_off) {
+    most = catch_up * @past_astern_limit(travel)
+    turned(before, angle_between(before, pivoted).clamp(-most, most))
+  } else {
+    pivoted
   }
 
   @bow = bow
   if @heading.dot(travel) >= least_alignment { return }
 
   // A hull that's still swinging around after a reversal may lag more, but can't fall back again.
-  least = min(before.dot(leg.direction_at(from)), least_alignment)
-  if least > 0.0 and @heading.dot(travel) < least {
-    sideways = (1.0 - least * least).sqrt().copysign(travel.cross(@heading))
-    @heading = travel.rotate(vec2(least, sideways))
+  least = min(before.dot(set_off), least_alignment)
+  if least <= 0.0 { return }
+
+  // This can be over half a turn, so the heading alone couldn't tell which side the hull lags on.
+  lag = angle_between(set_off, @heading) - leg.turn_between(set_off, travel)
+  if lag.abs() > least.acos() {
+    @heading = travel.rotate(vec2(least, (1.0 - least * least).sqrt().copysign(lag)))
   }
 }
 
@@ -124,20 +139,24 @@ fn Wake.follow(edit self, leg: Leg, now: F64) {
 
   count = step_count(leg, @band)
   extra_per_step = 2.0 * (1.0 - steps_for_cycles(leg, @band).ceil() / F64(count))
-  var step_start = leg.from.time
+  var sailed_to = leg.from.time
   for step in 0..count {
     invariant identical(@hull.length, old @hull.length)
     invariant adds_along(leg, @hull.length, now, old @trains, @trains)
 
     (born, step_end) = times_of_step(leg, step, count)
-    if born > now or step_end > now { break }
+    if born > now { break }
+
+    // A step that's under way is sailed in halves too, or the hull would jump as it ended.
+    start = @hull.bow
+    @hull.sail(leg, sailed_to, born)
+    sailed_to = born
+    if step_end > now { break }
     if F64(@trains.size) - @extra_trains >= max_trains { fail TooLong { boat: @name } }
 
-    start = @hull.bow
-    @hull.sail(leg, step_start, born)
     midway = @hull
     @hull.sail(leg, born, step_end)
-    step_start = step_end
+    sailed_to = step_end
     headway = (@hull.bow - start).length() * leg.direction_at(born).dot(midway.heading)
     volume = headway * section_ratio * midway.length.powi(2)
     at_bow = Train { born, origin: midway.bow, volume }
@@ -150,7 +169,7 @@ fn Wake.follow(edit self, leg: Leg, now: F64) {
     @extra_trains += extra_per_step
   }
 
-  @hull.sail(leg, step_start, min(now, leg.to.time))
+  @hull.sail(leg, sailed_to, min(now, leg.to.time))
 }
 
 // The time is within the leg's own, give or take a tenth of a millisecond for rounding.

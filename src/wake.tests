@@ -611,7 +611,8 @@ test "in a short, sharp turn a hull swings smoothly around, with its stern to th
   for step in 1..=100 { expect -0.01 < bearings[step] - bearings[step - 1] < 10.0 }
 }
 
-// A hull turns no faster than its track does, or than its bow can pivot it about its middle.
+// A hull turns no faster than its track does, or than its bow can pivot it about its middle. One
+// that leaves dead astern may also catch up by a thousandth of a radian, as its track bends.
 fn expect_no_jump(given: Boat) {
   var before = shed(given, 0.0).hull
   for leg in course.legs(given.course, given.length) {
@@ -621,7 +622,8 @@ fn expect_no_jump(given: Boat) {
       hull = shed(given, time).hull
       pivot = 2.2 * (hull.bow - before.bow).length() / given.length
       turn = (leg.direction_at(time) - travel).length()
-      expect (hull.heading - before.heading).length() <= turn + pivot + 1e-4
+      catching_up = if hull.heading.dot(travel) < 0.0 { min(50.0 * turn, 0.001) } else { 0.0 }
+      expect (hull.heading - before.heading).length() <= turn + pivot + catching_up + 1e-4
       (before, travel) = (hull, leg.direction_at(time))
     }
   }
