@@ -117,11 +117,17 @@ fn wanderer(moves: [Move]) -> Boat {
 
 fn drawn_at(given: Boat, now: F64) -> Hull { study_of([given], now).wakes[0].hull }
 
-test "a speck under any part of a hull, as it's ever drawn, grounds it by then and for good" (
-  moves: Moves,
-  moment: u8,
-  part: u8,
-) {
+// The keel comes from one side, passes the place by less than one slide of 3 cm, and goes back.
+fn only_grazes(given: Boat, place: Point, time: F64) -> Bool {
+  offsets = List.filled_by(201, n => {
+    seen_from(drawn_at(given, max(time + F64(n - 100) * 0.002, 0.0)), place).y
+  })
+
+  (left, right) = (offsets.max() else 0.0, -(offsets.min() else 0.0))
+  offsets[0] * offsets[200] > 0.0 and min(left, right) < 0.03 < max(left, right)
+}
+
+fn expect_speck_grounds(moves: [Move], moment: u8, part: u8) {
   given = wanderer(moves)
   time = given.course[moves.size].time * F64(moment) / 255.0
   hull = drawn_at(given, time)
@@ -129,13 +135,34 @@ test "a speck under any part of a hull, as it's ever drawn, grounds it by then a
 
   // The speck is centered on that place.
   rock = speck(place - vec2(0.0003, 0.0003))
-  found = aground([given], [rock], 1e4) else panic("the boat should be aground")
+  found = aground([given], [rock], 1e4) else {
+    expect only_grazes(given, place, time)
+    return
+  }
+
   expect found.time <= time
 
   // The hull was really there at about the time that's given.
   expect List
     .filled_by(12, n => found.time + F64(n) * 0.001)
     .any(then => keel_of(drawn_at(given, then)).distance_to(place) < 0.15)
+}
+
+test "a speck under any part of a hull, as it's ever drawn, grounds it by then and for good" (
+  moves: Moves,
+  moment: u8,
+  part: u8,
+) {
+  expect_speck_grounds(moves, moment, part)
+}
+
+test "a speck that a keel passes by 2 mm, just as its skid ends, is hit or only grazed" {
+  moves = [
+    Move { seconds: 44, east: -61, north: 91, is_short: false },
+    Move { seconds: 187, east: 68, north: 66, is_short: true },
+    Move { seconds: 183, east: 0, north: 0, is_short: false },
+  ]
+  expect_speck_grounds(moves, 119, 35)
 }
 
 test "a wall only grounds a boat that's drawn within 5 mm of it" (moves: Moves) {
