@@ -20,6 +20,7 @@
 14. Shelter never adds. Where a boat's direct waves at a mooring have a greater height than its waves would have there with no land, they're scaled down to that height, in the report and the chart. Its echoes are then added, unscaled. So where no land reflects, no height is greater than with no land.
 15. In open water, a straight, steady run with no drifts gives the same heights, to 15 percent or a millimeter, however many waypoints it has. The exceptions are the open question's, and a report that ends within sqrt(length / g) / 2 seconds of the start, since a step's trains aren't shed until it ends.
 16. A hull never jumps, except to its first move. Apart from the grazes that README.md allows, a boat that's refused as aground at one moment is refused at every later one.
+17. A sheet is one file that opens in librsvg, with its default limits, and in a browser, at any size up to at least 7016 by 4961. It has the bare picture's pixels, and shows no seam at any zoom.
 
 ## Other rules
 - The report's end is `--until`, or else the moment shown. A mooring's record stops there, so waves still on their way aren't counted. Boats go on until then, and one that sets out after the moment shown counts like any other.
@@ -43,6 +44,7 @@
 - Direct waves are scaled by one factor for the whole record, from the two heights at the report's end. So a later end can change how high the chart shows the earlier waves.
 - Waves fade out completely in 100 × sqrt(length / g) seconds, which is about three minutes for a 30 m boat.
 - A strip's words are wrapped at spaces, and the strip grows to hold them. A word that's too long for a row is split, with no hyphen. The viewer chooses the font, so rows leave room for a wide one.
+- A sheet's height is rounded up to a whole pixel.
 - Names on the picture itself may overlap.
 - The key is in order of name. A boat's color comes from its place in that order among the boats that have set out by the report's end, so it can differ from one run to another. Its name on the picture has that color too. If over twelve have set out, those with a line in the chart take theirs first.
 - Slopes are exaggerated so that faint waves show, and a sun above 50 degrees shades as if it were at 50. Waves that are too fine for the pixels are left out of the picture, but not out of the records.

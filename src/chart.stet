@@ -199,7 +199,7 @@ pub fn render(study: Study, moment: F64, top: F64) -> List<Html> {
 
   if study.findings.is_empty() { return [] }
   var parts: List<Html> = [
-    "<rect y=\"{number(top)}\" width=\"{sheet_width}\" height=\"{height(study)}\" fill=\"#0b2733\"/>\n",
+    "<rect y=\"{top}\" width=\"{sheet_width}\" height=\"{height(study)}\" fill=\"{svg.background}\"/>\n",
     svg.text(
       "The water's level at each mooring, with a line for each boat",
       left,

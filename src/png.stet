@@ -1,6 +1,5 @@
 // Writes an uncompressed PNG, which is the form of picture that every SVG viewer can embed.
 import crc
-import ./picture { Picture }
 
 fn add_chunk(edit file: List<u8>, kind: Str, contents: [u8]) {
   file.put_be32(u32(contents.size))
@@ -34,12 +33,13 @@ fn zlib_stored(bytes: [u8]) -> List<u8> {
   stream
 }
 
-pub fn encode(image: Picture) -> List<u8> {
+// `bytes` has the red, green and blue of each pixel, row by row from the top.
+pub fn encode(width: Int, bytes: [u8]) -> List<u8> {
   var header = List<u8>(), rows = List<u8>()
-  header.put_be32(u32(image.frame.width))
-  header.put_be32(u32(image.frame.height))
+  header.put_be32(u32(width))
+  header.put_be32(u32(bytes.size / (3 * width)))
   header.extend([8, 2, 0, 0, 0])  // 8 bits for each of red, green and blue, and no interlacing.
-  for row in image.bytes.chunks(3 * image.frame.width) {
+  for row in bytes.chunks(3 * width) {
     rows.push(0)  // The row isn't filtered.
     rows.extend(row)
   }

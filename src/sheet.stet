@@ -1,15 +1,14 @@
 // The SVG sheet: the picture, with names and a scale over it, and the moorings' records below.
-import codec
 import markup
 import ./chart
 import ./course { Point }
 import ./frame { Frame }
 import ./key { Key }
 import ./picture { Picture }
-import ./png
 import ./report
 import ./study { Study }
 import ./svg { number, sheet_width }
+import ./tiles
 
 fn zoom(frame: Frame) -> F64 { sheet_width / F64(frame.width) }
 fn picture_height(frame: Frame) -> F64 { F64(frame.height) * zoom(frame) }
@@ -61,14 +60,15 @@ pub fn render(shown: Study, reported: Study, image: Picture) -> Text {
   }
 
   frame = image.frame
-  height = picture_height(frame) + chart.height(reported)
-  pixels = Url.picture("data:image/png;base64,{codec.base64(png.encode(image))}")
-    else panic("a PNG is a picture")
+
+  // A viewer would stretch a sheet that isn't a whole number of pixels high.
+  rows = F64(frame.height) + (chart.height(reported) / zoom(frame)).ceil()
+  height = rows * zoom(frame)
   sheet: Html = """
-    <svg xmlns="http://www.w3.org/2000/svg" width="{frame.width}" height="{number(height / zoom(frame))}" viewBox="0 0 {sheet_width} {number(height)}" font-family="sans-serif" font-size="17">
+    <svg xmlns="http://www.w3.org/2000/svg" width="{frame.width}" height="{rows}" viewBox="0 0 {sheet_width} {height}" font-family="sans-serif" font-size="17">
     <title>Wakes on the river</title>
-    <image width="{sheet_width}" height="{number(picture_height(frame))}" href="{pixels}"/>
-    <g stroke="#0a2c3c" stroke-width="3" stroke-linejoin="round" paint-order="stroke">
+    <rect width="100%" height="100%" fill="{svg.background}"/>
+    {tiles.render(image)}<g stroke="#0a2c3c" stroke-width="3" stroke-linejoin="round" paint-order="stroke">
     {labels(shown, Key.of(reported), frame)}{scale_bar(frame, shown.snapshot.now)}</g>
     {chart.render(reported, shown.snapshot.now, picture_height(frame))}</svg>
 

@@ -17,6 +17,9 @@ pub type Anchor = start | middle | end
 
 pub const plain = "#eef6f2"
 
+// The chart has this color. It's under the picture too, so that no seam shows where the two meet.
+pub const background = "#0b2733"
+
 pub fn text(words: Str, x: F64, y: F64, anchor: Anchor = :start, color: Str = plain) -> Html {
   "<text x=\"{number(x)}\" y=\"{number(y)}\" text-anchor=\"{anchor.name}\" fill=\"{color}\">{words}</text>\n"
 }
