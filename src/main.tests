@@ -721,3 +721,16 @@ test "a barge in a short, sharp turn is never aground on a pier that it clears" 
     }
   })
 }
+
+test "a name in capitals goes on the bow's other side, where it shows whole" with scenarios {
+  name = "MV WOOLWICH COMMODORE"
+  source = scene_with([boat_json(name, [(0, 0, 0), (60, 300, 0)], 30)], ("Dock", 120, -30))
+    .replace(`"boats":`, `"view": {"x": 150, "y": 0, "width": 450}, "boats":`)
+  with_tool(() => {
+    (text, above, _) = sheet_of(source, "")
+    expect text.ends_with("Dock: rocked most by {name}\n  0.363 m  {name}, highest at 43.8 s\n")
+    expect lettering_in(above).first_where(label => label.words == name) is some(label)
+      and 0.0 <= label.left()
+      and label.right() <= 1250.0
+  })
+}

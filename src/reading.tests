@@ -1,7 +1,7 @@
 // Reads an SVG sheet back, as a person would see it.
 
 // One row of words. y is its baseline.
-pub data Lettering { x: F64, y: F64, color: Text, words: Text }
+pub data Lettering { x: F64, y: F64, anchor: Text, color: Text, words: Text }
 
 pub fn attribute(element: Str, name: Str) -> Text {
   value = element.cut_text(" {name}=\"").1 else return ""
@@ -22,6 +22,7 @@ pub fn lettering_in(sheet: Str) -> List<Lettering> {
     Lettering {
       x: number_in(attribute(element, "x")),
       y: number_in(attribute(element, "y")),
+      anchor: attribute(element, "text-anchor"),
       color: attribute(element, "fill"),
       words,
     }
@@ -37,12 +38,21 @@ const measured_widths = [
   64, 28, 28, 58, 28, 98, 64, 62, 64, 64, 42, 53, 40, 64, 60, 82, 60, 60, 53, 64, 34, 64, 84,
 ]
 
-// Returns where a row that's anchored at its start ends. Outside ASCII, it assumes an emoji's
-// width.
-pub fn Lettering.right(self) -> F64 {
+// Outside ASCII, this assumes an emoji's width.
+pub fn Lettering.width(self) -> F64 {
   hundredths = @words.char_list().sum(c => measured_widths.get(Int(c) - 32) else 125)
-  @x + 17.0 * F64(hundredths) / 100.0
+  17.0 * F64(hundredths) / 100.0
 }
+
+pub fn Lettering.left(self) -> F64 {
+  match @anchor {
+    "end" => @x - @width()
+    "middle" => @x - @width() / 2.0
+    else => @x
+  }
+}
+
+pub fn Lettering.right(self) -> F64 { @left() + @width() }
 
 // A boat's line in the chart, or a sample of it. It starts at x and y.
 pub data Line { x: F64, y: F64, color: Text, dashes: Text, is_sample: Bool }
