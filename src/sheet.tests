@@ -1,4 +1,6 @@
 import ./helpers { boat, study_of }
+import ./frame { Pixels }
+import ./reading { lettering_in }
 import ./scene { Mooring }
 
 test "names in view are labeled, and can't break the markup" {
@@ -23,4 +25,39 @@ test "a westbound boat's name is ahead of it, and not over its hull" {
   expect labels(study, Key.of(study), frame)[0]
     .text()
     .contains(`x="736.0" y="738.0" text-anchor="end"`)
+}
+
+// A run of one printable ASCII character, or of a wide one from outside it.
+data Run { letter: u8, count: u8 }
+type Runs = List<Run> where it.size <= 3
+
+test "a name that can fit in the picture shows whole, wherever its place is" (
+  runs: Runs,
+  across: u8,
+  down: u8,
+  preferred: Side,
+  is_low: Bool,
+) {
+  name = "A"
+    + runs
+      .map(run => {
+        letter = if run.letter < 200 { "{Char(33 + run.letter % 94)}" } else { "⛵" }
+        letter.repeat(Int(run.count) % 90)
+      })
+      .join("")
+
+  height: Pixels = if is_low { 22 } else { 1000 }
+  frame = Frame { center: Point { x: 0.0, y: 0.0 }, pixel: 1.0, width: 1500, height }
+  place = Point {
+    x: 1500.0 * (F64(across) / 255.0 - 0.5),
+    y: F64(height) * (F64(down) / 255.0 - 0.5),
+  }
+
+  written = label(name, place, preferred, "#ffffff", frame) else panic("the place is in view")
+  [row] = lettering_in(written.text()) else panic("a name is one row")
+  expect row.words == name
+
+  // Letters reach about 16 above their baseline, and 4 below it.
+  expect 16.0 <= row.y <= F64(height) - 4.0
+  if row.width() <= 1500.0 { expect 0.0 <= row.left() and row.right() <= 1500.0 }
 }
