@@ -45,7 +45,7 @@
 - Waves fade out completely in 100 × sqrt(length / g) seconds, which is about three minutes for a 30 m boat.
 - A strip's words are wrapped at spaces, and the strip grows to hold them. A word that's too long for a row is split, with no hyphen. The viewer chooses the font, so rows leave room for a wide one.
 - A sheet's height is rounded up to a whole pixel.
-- Names on the picture itself may overlap.
+- A name that can fit in the picture shows whole, in the common fonts. It goes on whichever side of its place has room for a wide font, and if neither has, it's centered above it, as nearly as the edges allow. Names on the picture itself may overlap.
 - The key is in order of name. A boat's color comes from its place in that order among the boats that have set out by the report's end, so it can differ from one run to another. Its name on the picture has that color too. If over twelve have set out, those with a line in the chart take theirs first.
 - Slopes are exaggerated so that faint waves show, and a sun above 50 degrees shades as if it were at 50. Waves that are too fine for the pixels are left out of the picture, but not out of the records.
 - Any kind of space at a name's end is ignored when names are compared, such as a no-break space. A name is still shown and sorted as it's written.

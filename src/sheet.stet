@@ -9,23 +9,29 @@ import ./report
 import ./study { Study }
 import ./svg { number, sheet_width }
 import ./tiles
+import ./wrap
 
 fn zoom(frame: Frame) -> F64 { sheet_width / F64(frame.width) }
 fn picture_height(frame: Frame) -> F64 { F64(frame.height) * zoom(frame) }
 
 type Side = west | east
 
-// Puts a name beside a place, on the preferred side if there's room. A place that's out of view
-// gets none.
+// Puts a name beside a place, on the preferred side if there's room, and above it if neither side
+// has. A place that's out of view gets none.
 fn label(name: Str, place: Point, preferred: Side, color: Str, frame: Frame) -> Html? {
   at = frame.position_of(place) * zoom(frame)
   if not (0.0 <= at.x <= sheet_width and 0.0 <= at.y <= picture_height(frame)) { return none }
-  y = max(at.y - 12.0, 22.0)
-  room = 30.0 + 10.0 * F64(name.char_count())
+  y = min(max(at.y - 12.0, 22.0), picture_height(frame) - 5.0)
+  room = 30.0 + F64(wrap.width_of(name))
   if at.x > room and (preferred is :west or at.x + room > sheet_width) {
     svg.text(name, at.x - 14.0, y, :end, color)
-  } else {
+  } else if at.x + room <= sheet_width {
     svg.text(name, at.x + 14.0, y, :start, color)
+  } else {
+    // The room is generous, so a name that seems too wide for the picture may still fit if
+    // centered.
+    half = min(room, sheet_width) / 2.0
+    svg.text(name, at.x.clamp(half, sheet_width - half), y, :middle, color)
   }
 }
 
