@@ -117,14 +117,24 @@ fn wanderer(moves: [Move]) -> Boat {
 
 fn drawn_at(given: Boat, now: F64) -> Hull { study_of([given], now).wakes[0].hull }
 
-// The keel comes from one side, passes the place by less than one slide of 3 cm, and goes back.
+// Both before and after the time, the keel gets clear of the place before it's over it by one slide
+// of 3 cm. Either only an end of it is over the place, or it's clear on the same side both times.
 fn only_grazes(given: Boat, place: Point, time: F64) -> Bool {
-  offsets = List.filled_by(201, n => {
-    seen_from(drawn_at(given, max(time + F64(n - 100) * 0.002, 0.0)), place).y
-  })
+  // The place is seen for up to a second each way, and most often near the time itself.
+  ways = [-1.0, 1.0].map(way => List.filled_by(100, n => {
+    seen_from(drawn_at(given, max(time + way * (F64(n) / 100.0).powi(3), 0.0)), place)
+  }))
 
-  (left, right) = (offsets.max() else 0.0, -(offsets.min() else 0.0))
-  offsets[0] * offsets[200] > 0.0 and min(left, right) < 0.03 < max(left, right)
+  keel = Segment { from: vec2(-given.length, 0.0), to: vec2(0.0, 0.0) }
+  by_an_end = [keel.from, keel.to].any(end => ways.all(seen => {
+    seen.first_where(at => keel.distance_to(at) > 0.001 or (at - end).length() > 0.03) is some(at)
+      and (at - end).length() <= 0.03
+  }))
+
+  by_an_end or [-1.0, 1.0].any(side => ways.all(seen => {
+    seen.first_where(at => at.y * side > 0.001 or at.y * side < -0.03) is some(at)
+      and at.y * side > 0.0
+  }))
 }
 
 fn expect_speck_grounds(moves: [Move], moment: u8, part: u8) {
@@ -135,12 +145,11 @@ fn expect_speck_grounds(moves: [Move], moment: u8, part: u8) {
 
   // The speck is centered on that place.
   rock = speck(place - vec2(0.0003, 0.0003))
-  found = aground([given], [rock], 1e4) else {
-    expect only_grazes(given, place, time)
-    return
-  }
+  touch = aground([given], [rock], 1e4)
 
-  expect found.time <= time
+  // README.md says that the time is found to 0.01 s, and that a graze may go either way.
+  expect (touch is some(first) and first.time <= time + 0.01) or only_grazes(given, place, time)
+  found = touch else return
 
   // The hull was really there at about the time that's given.
   expect List
@@ -156,13 +165,17 @@ test "a speck under any part of a hull, as it's ever drawn, grounds it by then a
   expect_speck_grounds(moves, moment, part)
 }
 
-test "a speck that a keel passes by 2 mm, just as its skid ends, is hit or only grazed" {
-  moves = [
-    Move { seconds: 44, east: -61, north: 91, is_short: false },
-    Move { seconds: 187, east: 68, north: 66, is_short: true },
-    Move { seconds: 183, east: 0, north: 0, is_short: false },
-  ]
-  expect_speck_grounds(moves, 119, 35)
+test "a speck that a keel passes by millimeters in a skid is hit or only grazed" {
+  (legs, moment, part) = each<(List<(u8, i8, i8, Bool)>, u8, u8)>(
+    ([(44, -61, 91, false), (187, 68, 66, true), (183, 0, 0, false)], 119, 35),
+    ([(33, -87, 61, false), (2, 38, 33, false), (208, -48, 37, false)], 208, 112),
+    ([(122, -20, -50, false), (198, 27, -11, false)], 128, 140),
+    ([(222, -52, 8, false), (106, -31, -105, true), (238, 0, 0, false)], 56, 124),
+    ([(0, 1, 2, false), (0, 2, 1, false), (0, 0, 1, false)], 201, 0),
+    ([(81, 113, 114, false), (248, 93, -82, true)], 136, 149),
+  )
+  moves = legs.map(((seconds, east, north, is_short)) => Move { seconds, east, north, is_short })
+  expect_speck_grounds(moves, moment, part)
 }
 
 test "a wall only grounds a boat that's drawn within 5 mm of it" (moves: Moves) {
