@@ -1,5 +1,7 @@
 # Reviews
 
+Since these, bugs 1 to 3 of the first review have been fixed, and so have the second's bug 1 and its sheet that didn't open in librsvg. The first's open question is settled as built. Their other findings stand.
+
 ## 2027-01-07, at 2bb1474
 
 ### Bugs, worst first
