@@ -1,8 +1,5 @@
 # Notes
 
-## Open questions
-- **May a fast boat's heights change, so that rule 15 holds for a report that ends in mid-wave?** A record's last sample can be up to 0.15 s before the report's end, for a 30 m boat, and how far depends on the waypoints. If a wave is still rising then, as it is under the bow, two ways to write one run can differ by half or more. That's mended for a boat that sets off slowly. Fast boats were to keep their answers, so it isn't for them. Mending it would move many of their heights by a millimeter or so, and their times by a tenth of a second.
-
 ## Rules that must always hold
 1. A boat makes no waves from parts of its course that it hasn't reached yet. The waypoint that it's steering for may shape that leg's curve, and no later one may.
 2. Each mooring is blamed on the boat with the largest wave height there, or on none if no boat's waves there reach 5 mm.
@@ -18,7 +15,7 @@
 12. `--until` changes no pixel of the picture, in either kind of file. Only the colors of the names over it may differ.
 13. The report and the chart always cover the same time and blame the same boats.
 14. Shelter never adds. Where a boat's direct waves at a mooring have a greater height than its waves would have there with no land, they're scaled down to that height, in the report and the chart. Its echoes are then added, unscaled. So where no land reflects, no height is greater than with no land.
-15. In open water, a straight, steady run with no drifts gives the same heights, to 15 percent or a millimeter, however many waypoints it has. The exceptions are the open question's, and a report that ends within sqrt(length / g) / 2 seconds of the start, since a step's trains aren't shed until it ends.
+15. In open water, a straight, steady run with no drifts gives the same heights, to 15 percent or a millimeter, however many waypoints it has. There are two exceptions. One is a report that ends while a wave is still rising, for a boat that doesn't set off slowly: its last sample's time depends on the waypoints, and the heights can differ by half or more. The other is a report that ends within sqrt(length / g) / 2 seconds of the start, since a step's trains aren't shed until it ends.
 16. A hull never jumps, except to its first move. Apart from the grazes that README.md allows, a boat that's refused as aground at one moment is refused at every later one.
 17. A sheet is one file that opens in librsvg, with its default limits, and in a browser, at any size up to at least 7016 by 4961. It has the bare picture's pixels, and shows no seam at any zoom.
 
