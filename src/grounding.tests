@@ -137,9 +137,13 @@ fn only_grazes(given: Boat, place: Point, time: F64) -> Bool {
   }))
 }
 
-fn expect_speck_grounds(moves: [Move], moment: u8, part: u8) {
-  given = wanderer(moves)
-  time = given.course[moves.size].time * F64(moment) / 255.0
+// `moment` runs from 0 at the course's start to 255 at its end.
+fn time_of(given: Boat, moment: u8) -> F64 {
+  given.course[given.course.size - 1].time * F64(moment) / 255.0
+}
+
+// `part` runs from 0 at the bow to 255 at the stern.
+fn expect_speck_grounds(given: Boat, time: F64, part: u8) {
   hull = drawn_at(given, time)
   place = hull.bow.mix(hull.stern(), F64(part) / 255.0)
 
@@ -162,20 +166,45 @@ test "a speck under any part of a hull, as it's ever drawn, grounds it by then a
   moment: u8,
   part: u8,
 ) {
-  expect_speck_grounds(moves, moment, part)
+  given = wanderer(moves)
+  expect_speck_grounds(given, time_of(given, moment), part)
+}
+
+// Long searches found these. At each moment, that part of the keel is within millimeters of where
+// it turns back.
+const grazes: List<(List<(u8, i8, i8, Bool)>, u8, u8)> = [
+  ([(44, -61, 91, false), (187, 68, 66, true), (183, 0, 0, false)], 119, 35),
+  ([(33, -87, 61, false), (2, 38, 33, false), (208, -48, 37, false)], 208, 112),
+  ([(122, -20, -50, false), (198, 27, -11, false)], 128, 140),
+  ([(222, -52, 8, false), (106, -31, -105, true), (238, 0, 0, false)], 56, 124),
+  ([(0, 1, 2, false), (0, 2, 1, false), (0, 0, 1, false)], 201, 0),
+  ([(81, 113, 114, false), (248, 93, -82, true)], 136, 149),
+]
+
+fn grazing(legs: [(u8, i8, i8, Bool)]) -> Boat {
+  wanderer(legs.map(((seconds, east, north, is_short)) => Move { seconds, east, north, is_short }))
 }
 
 test "a speck that a keel passes by millimeters in a skid is hit or only grazed" {
-  (legs, moment, part) = each<(List<(u8, i8, i8, Bool)>, u8, u8)>(
-    ([(44, -61, 91, false), (187, 68, 66, true), (183, 0, 0, false)], 119, 35),
-    ([(33, -87, 61, false), (2, 38, 33, false), (208, -48, 37, false)], 208, 112),
-    ([(122, -20, -50, false), (198, 27, -11, false)], 128, 140),
-    ([(222, -52, 8, false), (106, -31, -105, true), (238, 0, 0, false)], 56, 124),
-    ([(0, 1, 2, false), (0, 2, 1, false), (0, 0, 1, false)], 201, 0),
-    ([(81, 113, 114, false), (248, 93, -82, true)], 136, 149),
-  )
-  moves = legs.map(((seconds, east, north, is_short)) => Move { seconds, east, north, is_short })
-  expect_speck_grounds(moves, moment, part)
+  (legs, moment, part) = each(grazes)
+  given = grazing(legs)
+  expect_speck_grounds(given, time_of(given, moment), part)
+}
+
+// Random specks seldom fall where a keel turns back, which is where too long a slide would miss
+// one.
+test "a speck at any depth inside such a skid is hit, once that's more than a graze" {
+  (legs, moment, part) = each(grazes)
+  given = grazing(legs)
+  for earlier in 1..=20 {
+    time = time_of(given, moment) - 0.002 * F64(earlier)
+    for along in [part, 250] { expect_speck_grounds(given, time, along) }
+  }
+}
+
+test "a stake that a skidding keel passes by 12 cm is hit" {
+  tug = boat("Tug", 30.0, [(0, 0, 0), (2, -10, 12), (8, 35, 28), (18, 24, 41)])
+  expect_touch_at(12.7, tug, [speck(vec2(38.31, 27.29))])
 }
 
 test "a wall only grounds a boat that's drawn within 5 mm of it" (moves: Moves) {
