@@ -2,7 +2,7 @@ import ./helpers { boat }
 import ./wake { shed }
 
 // The mooring is at the origin, and a boat passes it at this distance to the north.
-fn passing(name: Str, length: F64, north: Int) -> Wake {
+fn passing(name: Str, length: F64, north: F64) -> Wake {
   shed(boat(name, length, [(0, -75, north), (30, 75, north)]), 40.0)
 }
 

@@ -69,7 +69,7 @@ test "a waiting boat lies along its heading, and along its first move only once 
 
 test "a boat leaves a quay cleanly by a short move along it first, if its turn is gentle" {
   quay = [block("Quay", (-200, -2), (200, -50))]
-  waiting = [(0, 0, 0), (10, 0, 0)]
+  waiting: List<(F64, F64, F64)> = [(0, 0, 0), (10, 0, 0)]
   expect_touch_at(10.0, boat("a", 30.0, waiting + [(53, 90, 50)]), quay)
   expect aground([boat("a", 30.0, waiting + [(13, 5, 0), (53, 90, 50)])], quay, 60.0) is none
   expect aground([boat("a", 30.0, waiting + [(13, 5, 0), (53, 5, 100)])], quay, 60.0) is not none

@@ -6,9 +6,8 @@ import ./study { Study }
 import ./wake { Wake }
 
 // Each waypoint is a time, an x and a y.
-pub fn boat(name: Str, length: F64, waypoints: [(Int, Int, Int)]) -> Boat {
-  course = waypoints.map(((time, x, y)) => Waypoint { time: F64(time), x: F64(x), y: F64(y) })
-  Boat { name, length, course }
+pub fn boat(name: Str, length: F64, waypoints: [(F64, F64, F64)]) -> Boat {
+  Boat { name, length, course: waypoints.map(((time, x, y)) => Waypoint { time, x, y }) }
 }
 
 // Runs east, and then turns right by 63 and 117 degrees on legs of about 2 m, from 100 s to 102 s

@@ -53,11 +53,11 @@ test "waves are lower from a smaller boat and farther away, and absent before th
 }
 
 test "a second pass after a wait of years is recorded, and the wait isn't" {
-  later = 1_000_000_000
-  ferry = boat("a", 30.0, [(0, 0, 0), (30, 60, 0), (later, 60, 0), (later + 20, 160, 0)])
+  later = 1e9
+  ferry = boat("a", 30.0, [(0, 0, 0), (30, 60, 0), (later, 60, 0), (later + 20.0, 160, 0)])
   record = measure(shed(ferry, 2e9), Shore {}, vec2(100.0, 20.0), 2e9)
   expect record.spells.size == 2
-  expect record.extremes().crest_time > F64(later)
+  expect record.extremes().crest_time > later
 }
 
 test "the height runs from the highest crest to the lowest trough" {

@@ -2,8 +2,8 @@ import vectors { vec2 }
 import ./helpers { block, boat, plain_level }
 import ./wake { shed }
 
-fn turning(name: Str, east: Int) -> Wake {
-  shed(boat(name, 30.0, [(0, east, 0), (20, east + 100, 0), (40, east + 190, 40)]), 40.0)
+fn turning(name: Str, east: F64) -> Wake {
+  shed(boat(name, 30.0, [(0, east, 0), (20, east + 100.0, 0), (40, east + 190.0, 40)]), 40.0)
 }
 
 fn frame_at(x: F64, y: F64, pixel: F64) -> Frame {
@@ -60,7 +60,7 @@ test "the wakes of two boats add up" {
 
 test "beside a quay, a wake is crossed by its mirror image's, times the reflect" {
   frame = Frame { center: vec2(60.0, -10.0), pixel: 2.0, width: 37, height: 14 }
-  passing = [0, -40].map(y => shed(boat("a", 30.0, [(0, 0, y), (30, 150, y)]), 30.0))
+  passing = [0.0, -40.0].map(y => shed(boat("a", 30.0, [(0, 0, y), (30, 150, y)]), 30.0))
   shore = Shore.of([block("Quay", (-900, -90), (900, -20), 0.8)])
   for row, slopes in slopes_among_land(passing[..1], shore, 30.0, frame) {
     direct = slopes_of_row(passing[..1], 30.0, frame, row)

@@ -353,10 +353,10 @@ test "a bow that jumps to a hair from its hull's middle keeps its heading" {
 }
 
 test "a boat that doubles straight back goes astern all the way, on any bearing and any map" {
-  (east, north) = each((250, 0), (200, 150), (-70, 240))
-  (x, y) = each((0, 0), (500_000, 5_000_000))
+  (east, north) = each((250.0, 0.0), (200.0, 150.0), (-70.0, 240.0))
+  (x, y) = each((0.0, 0.0), (500_000.0, 5_000_000.0))
   skiff = boat("a", 9.0, [(0, x, y), (80, x + east, y + north), (160, x, y)])
-  outward = vec2(F64(east), F64(north)) * (1.0 / 250.0)
+  outward = vec2(east, north) * (1.0 / 250.0)
   for now in 80..=160 by 5 {
     expect (shed(skiff, F64(now)).hull.heading - outward).length() < 1e-5
   }
@@ -554,8 +554,15 @@ test "at any greater angle, it swings around within three lengths" (
 }
 
 test "a hull backs past any number of waypoints, and swings around once its track bends away" {
-  wavering = [(0, 0, 0), (80, 400, 0), (100, 300, 0), (120, 200, 1), (140, 100, 1), (160, 0, 1)]
-  ferry = boat("a", 20.0, wavering[..] + [(200, -200, 10)])
+  wavering: List<(F64, F64, F64)> = [
+    (0, 0, 0),
+    (80, 400, 0),
+    (100, 300, 0),
+    (120, 200, 1),
+    (140, 100, 1),
+    (160, 0, 1),
+  ]
+  ferry = boat("a", 20.0, wavering + [(200, -200, 10)])
   expect shed(ferry, 160.0).hull.heading == vec2(1.0, 0.0)
   expect shed(ferry, 200.0).hull.heading.x < -0.99
 }
