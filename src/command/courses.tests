@@ -78,3 +78,19 @@ test "a ferry that backs to within a centimeter of its start doesn't spin" with 
       == "Dock: rocked most by Ferry\n  0.253 m  Ferry, highest at 69.5 s\n"
   })
 }
+
+test "a fast ferry that backs and then bends away has its known heights" with scenarios {
+  ferry =
+    boat("Ferry", 20.0, [(0, 0, 0), (40, 200, 0), (60, 110, 0), (80, 20, -6), (100, -70, -30)])
+  source = scene_of([ferry], [("Steps", 44, -22), ("Stage", -20, 5)])
+  with_tool(() => {
+    expect outcome(source, "--until 130").findings() == """
+      Steps: rocked most by Ferry
+        0.207 m  Ferry, highest at 93.7 s
+
+      Stage: rocked most by Ferry
+        0.251 m  Ferry, highest at 103.6 s
+
+      """
+  })
+}

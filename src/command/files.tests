@@ -1,6 +1,6 @@
 // Which file is saved, and what happens when it can't be.
 import server/scenarios { read_file, run_command, write_file }
-import ../main { Outcome, outcome, refusal, river, with_tool }
+import ../main { Outcome, outcome, refusal, river, short_run, with_tool }
 
 test "the picture is a PPM of the size asked for, lit by the scene's sun" with scenarios {
   with_tool(() => {
@@ -20,5 +20,13 @@ test "an output that can't be written is an error, and the scene is never overwr
     write_file("both.ppm", river)
     expect run_command("both.ppm -o ./both.ppm") == refusal("--out would overwrite the scene")
     expect read_file("both.ppm") == river
+  })
+}
+
+test "a missing folder is named, and no report is printed" with scenarios {
+  with_tool(() => {
+    write_file("scene.json", short_run([("Dock", 60, -30)]))
+    result = run_command("scene.json -o gone/a.svg --width 60 --height 40")
+    expect (result.exit_code, result.stdout) == (3, "") and result.stderr.contains("gone")
   })
 }

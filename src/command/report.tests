@@ -42,3 +42,44 @@ test "a barge that creeps over a mooring isn't blamed for it" with scenarios {
       == "Dock: rocked most by Skiff\n  0.007 m  Skiff, highest at 239.1 s\n"
   })
 }
+
+test "of three boats that tie, the name that sorts first is blamed, whichever came first"
+    with scenarios {
+  boats = [
+    boat("Wren", 24.0, [(0, -80, 20), (32, 80, 20)]),
+    boat("Tug", 24.0, [(200, 20, -80), (232, 20, 80)]),
+    boat("Ark", 24.0, [(100, -80, -20), (132, 80, -20)]),
+    boat("Dart", 12.0, [(0, -80, 40), (32, 80, 40)]),
+  ]
+  with_tool(() => {
+    expect outcome(scene_of(boats, [("Dock", 0, 0)]), "--until 300").report == """
+      Wave heights from crest to trough, up to 300 s
+
+      Dock: rocked most by Ark, tied with Tug and Wren
+        0.302 m  Ark, highest at 132.7 s
+        0.302 m  Tug, highest at 232.7 s
+        0.302 m  Wren, highest at 32.7 s
+        0.041 m  Dart, highest at 49.2 s
+
+      """
+  })
+}
+
+test "a report that ends on a rising wave has its known heights, for a slow boat and a fast one"
+    with scenarios {
+  boats = [
+    boat("Barge", 30.0, [(0, 0, 0), (7, 0, 0), (57, 150, 0)]),
+    boat("Belle", 30.0, [(0, 0, 600), (60, 300, 600)]),
+  ]
+  source = scene_of(boats, [("Slow Buoy", 98, 0), ("Fast Buoy", 199, 600)])
+  with_tool(() => {
+    expect outcome(source, "--at 40").findings() == """
+      Slow Buoy: rocked most by Barge
+        0.093 m  Barge, highest at 39.9 s
+
+      Fast Buoy: rocked most by Belle
+        0.088 m  Belle, highest at 39.9 s
+
+      """
+  })
+}

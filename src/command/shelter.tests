@@ -147,3 +147,24 @@ test "reordering the land changes no byte, and nor does turning its outlines aro
     expect outcome(scene_of(boats, moorings), out: "out.svg").report != expected.report
   })
 }
+
+test "shelter and echoes hold for a slow ferry's two trips, with a long wait between"
+    with scenarios {
+  ferry = boat("Ferry", 30.0, [(0, 0, 0), (20, 0, 0), (105, 300, 0), (900, 300, 0), (960, 0, 0)])
+  pieces = [
+    pile(),
+    block("Mole", (170, -22), (230, -20)),
+    block("Quay", (-100, -41), (400, -70), 0.6),
+  ]
+  source = scene_of([ferry], [("Edge", 115, -39), ("Lee", 200, -30)], pieces)
+  with_tool(() => {
+    expect outcome(source, "--until 1000").findings() == """
+      Edge: rocked most by Ferry
+        0.312 m  Ferry, highest at 962.2 s
+
+      Lee: rocked most by Ferry
+        0.094 m  Ferry, highest at 120.2 s
+
+      """
+  })
+}
