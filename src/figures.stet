@@ -3,7 +3,7 @@ import shading { Rgb, black, srgb }
 import vectors { vec2 }
 import ./course { Point }
 import ./frame { Frame }
-import ./wake { Hull }
+import ./hull { Hull }
 import ./water { Light, blend }
 
 const paintwork = srgb(0xf6f0e0)

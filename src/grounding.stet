@@ -1,11 +1,12 @@
 // Finds whether a boat has run aground, by sailing its hull again in the steps that its wake took.
 import vectors { vec2 }
 import ./course { Leg, Point }
+import ./hull { Hull }
 import ./land { Piece }
 import ./scene { Boat }
 import ./segment { Segment, hair }
 import ./shore { Shore }
-import ./wake { Hull }
+import ./wake
 import ./waves { Band }
 
 // `time` is when the boat first touched the piece of land.

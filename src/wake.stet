@@ -3,12 +3,10 @@ part wake_lemmas
 
 import math { tau }
 import vectors { vec2 }
-import ./course { Direction, Leg, Point, angle_between, is_at, turned }
+import ./course { Direction, Leg, Point, is_at }
+import ./hull { Hull }
 import ./scene { Boat, Course }
 import ./waves { Band, Train }
-
-// `heading` is a unit vector from the stern to the bow.
-pub data Hull { length: F64, bow: Point, heading: Direction }
 
 // Where a boat is now, and all that it has shed so far, oldest first.
 pub data Wake {
@@ -32,66 +30,6 @@ const section_ratio = 1.0 / 400.0
 
 // Eddies fill part of the hollow behind a hull, so the stern's waves are lower than the bow's.
 const stern_share = 0.6
-
-pub fn Hull.middle(self) -> Point { @bow - @heading * (@length / 2.0) }
-pub fn Hull.stern(self) -> Point { @bow - @heading * @length }
-
-// A hull going ahead points within 60 degrees of the way that its bow moves. This is the cosine.
-const least_alignment = 0.5
-
-// A hull that's backing keeps its heading while its track is within 1 degree of dead astern.
-const astern_limit = 1.0.to_radians() + course.rounding
-
-// As the track bends past that limit, the hull takes up the pivot that it held back since the half
-// step began, which is about 0.04 degrees. It does so this many times as fast as the track bends.
-const catch_up = 50.0
-
-fn Hull.is_backing_along(self, travel: Point) -> Bool {
-  @heading.dot(travel) < 0.0 and @past_astern_limit(travel) == 0.0
-}
-
-fn Hull.past_astern_limit(self, travel: Point) -> F64 {
-  max(angle_between(-@heading, travel).abs() - astern_limit, 0.0)
-}
-
-// Moves the bow along a leg, from where it is at one time to where it is at another.
-//
-// The hull pivots about its middle, which doesn't slip sideways. So in a steady turn the stern
-// follows the bow's track, and a boat whose course doubles back goes astern. But in a turn of less
-// than about half its length in radius, that would leave it backing too, so there it skids around.
-pub fn Hull.sail(edit self, leg: Leg, from: F64, to: F64) {
-  claim identical(@bow, leg.place_at(to)) and identical(@length, old @length)
-
-  (bow, before) = (leg.place_at(to), @heading)
-  if leg.is_drift() {
-    @bow = bow
-    return
-  }
-
-  (set_off, travel) = (leg.direction_at(from), leg.direction_at(to))
-  pivoted = course.direction_of(bow - @middle()) else @heading
-
-  // Going astern magnifies any angle to the track, so the least one would spin the hull around.
-  @heading = if @is_backing_along(set_off) {
-    most = catch_up * @past_astern_limit(travel)
-    turned(before, angle_between(before, pivoted).clamp(-most, most))
-  } else {
-    pivoted
-  }
-
-  @bow = bow
-  if @heading.dot(travel) >= least_alignment { return }
-
-  // A hull that's still swinging around after a reversal may lag more, but can't fall back again.
-  least = min(before.dot(set_off), least_alignment)
-  if least <= 0.0 { return }
-
-  // This can be over half a turn, so the heading alone couldn't tell which side the hull lags on.
-  lag = angle_between(set_off, @heading) - leg.turn_between(set_off, travel)
-  if lag.abs() > least.acos() {
-    @heading = travel.rotate(vec2(least, (1.0 - least * least).sqrt().copysign(lag)))
-  }
-}
 
 // Steps have to be short enough that even the shortest waves of two neighbors are less than a cycle
 // apart. Otherwise they would add up where the real waves cancel.
