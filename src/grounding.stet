@@ -1,4 +1,4 @@
-// Finds whether a boat has run aground, by sailing its hull again in the steps that its wake took.
+// Finds whether a boat has run aground, by following the same voyage that its wake is shed from.
 import vectors { vec2 }
 import ./course { Leg, Point }
 import ./hull { Hull }
@@ -6,8 +6,7 @@ import ./land { Piece }
 import ./scene { Boat }
 import ./segment { Segment, hair }
 import ./shore { Shore }
-import ./wake
-import ./waves { Band }
+import ./voyage { Pose }
 
 // `time` is when the boat first touched the piece of land.
 pub data Aground { boat: Text, piece: Text, time: F64 }
@@ -18,14 +17,7 @@ const longest_slide = 0.001
 // A touch is timed to within this many seconds.
 const time_precision = 0.01
 
-data Pose { time: F64, hull: Hull }
 data Touch { time: F64, side: Segment }
-
-fn Pose.sailed_to(self, leg: Leg, time: F64) -> Pose {
-  var hull = @hull
-  hull.sail(leg, @time, time)
-  Pose { time, hull }
-}
 
 pub fn keel_of(hull: Hull) -> Segment { Segment { from: hull.stern(), to: hull.bow } }
 
@@ -46,7 +38,7 @@ fn slides_onto(from: Hull, to: Hull, side: Segment) -> Bool {
     })
 }
 
-// Searches part of the half step that begins at `start`, and halves it wherever land is near.
+// Searches part of the advance that begins at `start`, and halves it wherever land is near.
 fn touch_between(from: Pose, to: Pose, start: Pose, leg: Leg, sides: [Segment]) -> Touch? {
   // A stern that skids can swing out and back with the track, and end near where it began.
   moved = max(
@@ -71,51 +63,34 @@ fn touch_between(from: Pose, to: Pose, start: Pose, leg: Leg, sides: [Segment]) 
   touch_between(from, halfway, start, leg, near) else touch_between(halfway, to, start, leg, near)
 }
 
-// The sides that a hull could touch in a step that begins with its bow within a length of `center`.
+// The sides that a hull could touch in an advance that begins with its bow within a length of
+// `center`.
 data Vicinity { center: Point, sides: List<Segment> }
 
-fn Vicinity.of(hull: Hull, shore: Shore) -> Vicinity {
-  sides = shore.sides.filter(side => side.distance_to(hull.bow) <= 3.0 * hull.length)
-  Vicinity { center: hull.bow, sides }
+fn Vicinity.of(bow: Point, length: F64, shore: Shore) -> Vicinity {
+  Vicinity { center: bow, sides: shore.sides.filter(side => side.distance_to(bow) <= 3.0 * length) }
 }
 
 fn Vicinity.keep_up(edit self, hull: Hull, shore: Shore) {
-  if (hull.bow - @center).length() > hull.length { self = Vicinity.of(hull, shore) }
+  if (hull.bow - @center).length() > hull.length {
+    self = Vicinity.of(hull.bow, hull.length, shore)
+  }
 }
 
-// At each time up to now, this has the hull just as `wake.shed` would leave it then.
 fn touch_on_course(boat: Boat, shore: Shore, now: F64) -> Touch? {
-  hull = Hull {
-    length: boat.length,
-    bow: boat.course[0].place(),
-    heading: wake.resting_heading(boat),
-  }
+  var vicinity = Vicinity.of(boat.course[0].place(), boat.length, shore)
+  _ = voyage.sail(
+    boat,
+    now,
+    on_advance: (leg, from, to) => {
+      vicinity.keep_up(from.hull, shore)
 
-  var pose = Pose { time: boat.course[0].time, hull }, has_moved = false
-  var vicinity = Vicinity.of(hull, shore)
-  for leg in course.legs(boat.course, boat.length) {
-    if leg.from.time > now { break }
-    if not has_moved and not leg.is_drift() { (pose.hull.heading, has_moved) = (leg.leaving, true) }
-
-    count = wake.step_count(leg, Band.of_hull(boat.length))
-    for step in 0..count {
-      (born, step_end) = wake.times_of_step(leg, step, count)
-      if born > now { break }
-
-      for time in [born, step_end] {
-        if time > now { break }
-        next = pose.sailed_to(leg, time)
-        if touch_between(pose, next, pose, leg, vicinity.sides) is some(touch) { return touch }
-        pose = copy next
-      }
-
-      vicinity.keep_up(pose.hull, shore)
-    }
-
-    last = pose.sailed_to(leg, min(now, leg.to.time))
-    if touch_between(pose, last, pose, leg, vicinity.sides) is some(touch) { return touch }
-    pose = copy last
-    vicinity.keep_up(pose.hull, shore)
+      // Failing ends the voyage at the first touch.
+      if touch_between(from, to, from, leg, vicinity.sides) is some(touch) { fail touch }
+    },
+    on_step: (_, _) => {},
+  ) catch touch {
+    return touch
   }
 
   none

@@ -1,6 +1,7 @@
 import ./course { Waypoint }
 import ./helpers { Jink, Jinks, Siting, block, boat, hooking_barge, jinking, piece, study_of }
 import ./land { Corner }
+import ./wake
 
 fn aground(boats: [Boat], pieces: [Piece], now: F64) -> Aground? {
   _ = study_of(boats, now, pieces) catch Aground(found) { return found }

@@ -1,6 +1,7 @@
 // What a gauge at one place would have recorded of one boat's waves.
 import ./course { Point }
 import ./shore { Shore }
+import ./voyage
 import ./wake { Wake }
 import ./waves { Band, Train }
 
@@ -19,7 +20,12 @@ pub data Record { spells: List<Spell> }
 // birth does. Doing that for a fast boat would change its heights, which are to stay as they are.
 fn Spell.beginning_with(train: Train, wake: Wake) -> Spell {
   interval = wake.band.shortest_period() / samples_per_shortest_period
-  origin = wake.slow_start else train.born
+  origin = if wake.first_move is some(leg) and voyage.is_slow(leg, wake.band) {
+    leg.from.time
+  } else {
+    train.born
+  }
+
   Spell {
     start: origin + ((train.born - origin) / interval).ceil() * interval,
     interval,

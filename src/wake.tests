@@ -1,4 +1,6 @@
-import ./course { Waypoint }
+import math { tau }
+import vectors { vec2 }
+import ./course { Point, Waypoint }
 import ./helpers { Jink, Jinks, boat, hooking_barge, jinking, plain_level, study_of }
 import ./scene { Azimuth }
 
