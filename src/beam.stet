@@ -46,11 +46,7 @@ inline fn shadow_at(side: Segment, y: F64) -> Stretch? {
 // Returns the beam that goes straight from a place. It's right for this many meters.
 pub fn Beam.direct(shore: Shore, origin: Point, reach: F64) -> Beam {
   near = shore.sides.filter(side => side.distance_to(origin) <= reach)
-  Beam {
-    route: Route { source: origin, share: 1.0 },
-    apex: origin,
-    blockers: sides_facing(near, origin),
-  }
+  Beam { route: Route.direct(origin), apex: origin, blockers: sides_facing(near, origin) }
 }
 
 // Returns the part of a side that's on the left of a line.
@@ -81,7 +77,7 @@ fn Beam.add_echoes(self, edit echoes: List<Beam>, mirror: Mirror, sides: [Segmen
     if lit.is_empty() { return }
   }
 
-  route = Route { source: mirror.image_of(@apex), share: mirror.reflect }
+  route = Route.echo(@apex, mirror)
   apex = mirror.place_of(vec2(source.x, standoff - height))
   facing = sides_facing(sides, apex)
   for window in lit {

@@ -1,6 +1,6 @@
 // What a gauge at one place would have recorded of one boat's waves.
 import ./course { Point }
-import ./shore { Shore }
+import ./shore { Shore, Way }
 import ./voyage
 import ./wake { Wake }
 import ./waves { Band, Train }
@@ -14,24 +14,6 @@ pub data Spell { start: F64, interval: F64, levels: List<F32> }
 
 // The water is flat between spells, so a long wait takes no room.
 pub data Record { spells: List<Spell> }
-
-// The last sample decides the height of a wave that's still rising when a record ends. So a slow
-// boat's samples are timed from when it set off, which doesn't depend on its waypoints as a train's
-// birth does. Doing that for a fast boat would change its heights, which are to stay as they are.
-fn Spell.beginning_with(train: Train, wake: Wake) -> Spell {
-  interval = wake.band.shortest_period() / samples_per_shortest_period
-  origin = if wake.first_move is some(leg) and voyage.is_slow(leg, wake.band) {
-    leg.from.time
-  } else {
-    train.born
-  }
-
-  Spell {
-    start: origin + ((train.born - origin) / interval).ceil() * interval,
-    interval,
-    levels: [],
-  }
-}
 
 pub fn Spell.time_of(self, sample: Int) -> F64 { @start + F64(sample) * @interval }
 
@@ -63,42 +45,6 @@ fn passage(band: Band, distance_squared: F64) -> (F64, F64)? {
   if arrives >= leaves { none } else { (arrives, leaves) }
 }
 
-// Makes sure that the last spell has samples for a train, which is no older than any before it.
-// Returns the first of them and the one after the last, or none if it's out of reach.
-fn Record.make_room(edit self, train: Train, wake: Wake, place: Point, now: F64) -> (Int, Int)? {
-  (arrives, leaves) = try passage(wake.band, (place - train.origin).length_squared())
-  if not (@spells.last() is some(last) and train.born <= last.time_of(last.levels.size)) {
-    @spells.push(Spell.beginning_with(train, wake))
-  }
-
-  edit spell = @spells[@spells.size - 1]
-  end = spell.count_by(min(train.born + leaves, now))
-  if end > spell.levels.size { spell.levels.grow_to(end, 0.0) }
-  (spell.count_by(min(train.born + arrives, now)), end)
-}
-
-// Adds a train as it comes over open water.
-fn Record.add(edit self, train: Train, wake: Wake, place: Point, now: F64) {
-  (first, end) = @make_room(train, wake, place, now) else return
-  edit spell = @spells[@spells.size - 1]
-  first_age = F32(spell.time_of(first) - train.born)
-  add_train(
-    edit spell.levels[first..end],
-    wake.band,
-    train.volume,
-    F32((place - train.origin).length_squared()),
-    first_age,
-    F32(spell.interval),
-  )
-}
-
-// Adds a record that has samples at the same times.
-fn Record.add_levels(edit self, other: Record) {
-  for index, edit spell in @spells {
-    for sample, edit level in spell.levels { level += other.spells[index].levels[sample] }
-  }
-}
-
 fn Record.scale(edit self, share: F32) {
   for edit spell in @spells {
     for edit level in spell.levels { level *= share }
@@ -117,13 +63,89 @@ fn Record.lower_to(edit self, limit: Extremes) {
   while @extremes().height_mm() > limit.height_mm() { @scale(1.0 - F32.epsilon()) }
 }
 
-fn in_open_water(wake: Wake, place: Point, now: F64) -> Record {
-  var record = Record { spells: [] }
-  for train in wake.trains {
-    if train.born <= now { record.add(train, wake, place, now) }
+// Adds up one boat's trains at one place, oldest first.
+data Gauge {
+  band: Band,
+  place: Point,
+  now: F64,
+  timed_from: F64?,  // What its samples are timed from, if not from each spell's first train.
+  record: Record = Record { spells: [] },  // It has every sample's time, and the direct waves.
+  echoes: Map<Int, List<F32>> = Map(),  // These wait to be added to the spell at each position.
+}
+
+// The last sample decides the height of a wave that's still rising when a record ends. A train's
+// birth depends on the waypoints, so a boat that sets off slowly is timed from when it did. A fast
+// one isn't, which is an exception that NOTES.md gives.
+fn Gauge.new(wake: Wake, place: Point, now: F64) -> Gauge {
+  timed_from: F64? = if wake.first_move is some(leg) and voyage.is_slow(leg, wake.band) {
+    leg.from.time
+  } else {
+    none
+  }
+
+  Gauge { band: wake.band, place, now, timed_from }
+}
+
+// Returns the position of the spell for a train that's born at this time. That's a new one if the
+// last has ended.
+fn Gauge.spell_for(edit self, born: F64) -> Int {
+  if not (@record.spells.last() is some(last) and born <= last.time_of(last.levels.size)) {
+    interval = @band.shortest_period() / samples_per_shortest_period
+    origin = @timed_from else born
+    start = origin + ((born - origin) / interval).ceil() * interval
+    @record.spells.push(Spell { start, interval, levels: [] })
+  }
+
+  @record.spells.size - 1
+}
+
+// Adds a train as it comes over open water from its origin.
+fn Gauge.add(edit self, train: Train, way: Way) {
+  distance_squared = (@place - train.origin).length_squared()
+  (arrives, leaves) = passage(@band, distance_squared) else return
+  position = @spell_for(train.born)
+  edit spell = @record.spells[position]
+  first = spell.count_by(min(train.born + arrives, @now))
+  end = spell.count_by(min(train.born + leaves, @now))
+  (first_age, interval) = (F32(spell.time_of(first) - train.born), F32(spell.interval))
+  spell.levels.grow_to(end, 0.0)
+
+  edit levels = match way {
+    :direct => spell.levels
+    :echo => @echoes.get_or_insert(position, [])
+  }
+
+  levels.grow_to(end, 0.0)
+  add_train(
+    edit levels[first..end],
+    @band,
+    train.volume,
+    F32(distance_squared),
+    first_age,
+    interval,
+  )
+}
+
+// A boat's trains mostly cancel each other, so those that land lets through can add up to more than
+// all of them would. So the direct waves are lowered to a limit, before the echoes are added.
+fn Gauge.finish(take self, limit: Extremes) -> Record {
+  var record = take @record
+  record.lower_to(limit)
+  for position, levels in @echoes {
+    edit spell = record.spells[position]
+    for sample, level in levels { spell.levels[sample] += level }
   }
 
   record
+}
+
+fn in_open_water(wake: Wake, place: Point, now: F64) -> Record {
+  var gauge = Gauge(wake, place, now)
+  for train in wake.trains {
+    if train.born <= now { gauge.add(train, :direct) }
+  }
+
+  take gauge.record
 }
 
 // Records from the boat's first wave up to `now`, echoes included.
@@ -141,8 +163,7 @@ pub fn measure(wake: Wake, shore: Shore, place: Point, now: F64) -> Record {
   open = in_open_water(wake, place, now)
   if shore.sides.is_empty() { return open }
 
-  // Each makes room for the other's trains, so that their samples are at the same times.
-  var direct = Record { spells: [] }, echoes = Record { spells: [] }
+  var gauge = Gauge(wake, place, now)
   for train in wake.trains {
     // An echo has farther to come, so it's out of reach if the train is.
     if train.born > now or passage(wake.band, (place - train.origin).length_squared()) is none {
@@ -151,21 +172,11 @@ pub fn measure(wake: Wake, shore: Shore, place: Point, now: F64) -> Record {
 
     for route in shore.routes(train.origin, place) {
       arrival = Train { ..train, origin: route.source, volume: train.volume * route.share }
-      if route.source == train.origin {
-        direct.add(arrival, wake, place, now)
-        _ = echoes.make_room(arrival, wake, place, now)
-      } else {
-        echoes.add(arrival, wake, place, now)
-        _ = direct.make_room(arrival, wake, place, now)
-      }
+      gauge.add(arrival, route.way)
     }
   }
 
-  // A boat's trains mostly cancel each other, so those that land lets through can add up to more
-  // than all of them would.
-  direct.lower_to(open.extremes())
-  if not shore.mirrors.is_empty() { direct.add_levels(echoes) }
-  direct
+  gauge.finish(open.extremes())
 }
 
 // The highest and lowest levels, counting still water, and when the highest came.

@@ -27,8 +27,16 @@ pub fn Shore.is_clear(self, from: Point, to: Point) -> Bool {
   not @sides.any(side => side.touches(way))
 }
 
+pub type Way = direct | echo
+
 // A train arrives as it would over open water from `source`, times `share`.
-pub data Route { source: Point, share: F64 }
+pub data Route { way: Way, source: Point, share: F64 }
+
+pub fn Route.direct(origin: Point) -> Route { Route { way: :direct, source: origin, share: 1.0 } }
+
+pub fn Route.echo(origin: Point, mirror: Mirror) -> Route {
+  Route { way: :echo, source: mirror.image_of(origin), share: mirror.reflect }
+}
 
 spec fn Shore.is_open(self, from: Point, to: Point) -> Bool {
   every side in @sides { not side.touches(Segment { from, to }) }
@@ -47,8 +55,14 @@ spec fn Shore.echoes_by(self, mirror: Mirror, origin: Point, place: Point) -> Bo
   mirror.bounce(origin, place) is some(turn) and @is_open_by(origin, turn, place)
 }
 
+spec fn Route.is_direct(self, origin: Point) -> Bool {
+  @way is :direct and identical(@source, origin) and @share == 1.0
+}
+
 spec fn Route.is_echo(self, mirror: Mirror, origin: Point) -> Bool {
-  identical(@source, mirror.image_of(origin)) and identical(@share, mirror.reflect)
+  @way is :echo
+    and identical(@source, mirror.image_of(origin))
+    and identical(@share, mirror.reflect)
 }
 
 // Returns each way that a train gets from where it was shed to a place, directly or by one bounce.
@@ -57,16 +71,13 @@ pub fn Shore.routes(self, origin: Point, place: Point) -> List<Route> {
 
   // Each route is the straight one or an echo, whose way touches no side.
   claim every route in result {
-    (@is_open(origin, place) and identical(route.source, origin) and route.share == 1.0)
-      or any mirror in @mirrors {
-        @echoes_by(mirror, origin, place) and route.is_echo(mirror, origin)
-      }
+    (@is_open(origin, place) and route.is_direct(origin)) or any mirror in @mirrors {
+      @echoes_by(mirror, origin, place) and route.is_echo(mirror, origin)
+    }
   }
 
   // Every such way is a route.
-  claim if @is_open(origin, place) {
-    result.first() is some(route) and identical(route.source, origin) and route.share == 1.0
-  }
+  claim if @is_open(origin, place) { result.first() is some(route) and route.is_direct(origin) }
 
   claim every mirror in @mirrors {
     if @echoes_by(mirror, origin, place) {
@@ -75,11 +86,11 @@ pub fn Shore.routes(self, origin: Point, place: Point) -> List<Route> {
   }
 
   var routes = List<Route>()
-  if @is_clear(origin, place) { routes.push(Route { source: origin, share: 1.0 }) }
+  if @is_clear(origin, place) { routes.push(Route.direct(origin)) }
   for mirror in @mirrors {
     bounce = mirror.bounce(origin, place) else continue
     if @is_clear(origin, bounce) and @is_clear(bounce, place) {
-      routes.push(Route { source: mirror.image_of(origin), share: mirror.reflect })
+      routes.push(Route.echo(origin, mirror))
     }
   }
 

@@ -89,14 +89,18 @@ fn plain_routes(pieces: [Piece], origin: Point, place: Point) -> List<Route> {
     List.filled_by(corners.size, n => (corners[n], corners[(n + 1) % corners.size], given.reflect))
   })
 
-  var ways: List<(Route, List<Point>)> = [(Route { source: origin, share: 1.0 }, [origin, place])]
+  var ways: List<(Route, List<Point>)> = [
+    (Route { way: :direct, source: origin, share: 1.0 }, [origin, place]),
+  ]
   for (a, b, reflect) in sides.sorted_by(side => -side.2) {
     foot = a.mix(b, (origin - a).dot(b - a) / (b - a).length_squared())
     image = foot * 2.0 - origin
     (on_side, on_way) = meeting(a, b, image, place)
     has_bounced = ways.any(((route, _)) => (route.source - image).length() < 1e-6)
     if reflect > 0.0 and 0.0 <= on_side <= 1.0 and 0.0 < on_way < 1.0 and not has_bounced {
-      ways.push((Route { source: image, share: reflect }, [origin, a.mix(b, on_side), place]))
+      ways.push(
+        (Route { way: :echo, source: image, share: reflect }, [origin, a.mix(b, on_side), place])
+      )
     }
   }
 
@@ -132,7 +136,8 @@ test "the routes agree with the plain version, among any land" (
   for plain in expected {
     source = siting.place(plain.source.x, plain.source.y)
     expect routes.any(
-      route => route.share == plain.share and (route.source - source).length() < 1e-5
+      route => (route.way, route.share) == (plain.way, plain.share)
+        and (route.source - source).length() < 1e-5
     )
   }
 }
