@@ -129,6 +129,9 @@ fn Gauge.add(edit self, train: Train, way: Way) {
 // A boat's trains mostly cancel each other, so those that land lets through can add up to more than
 // all of them would. So the direct waves are lowered to a limit, before the echoes are added.
 fn Gauge.finish(take self, limit: Extremes) -> Record {
+  claim result.spells.size == @record.spells.size
+  claim if @echoes.is_empty() { result.extremes().height_mm() <= limit.height_mm() }
+
   var record = take @record
   record.lower_to(limit)
   for position, levels in @echoes {
@@ -165,6 +168,8 @@ pub fn measure(wake: Wake, shore: Shore, place: Point, now: F64) -> Record {
 
   var gauge = Gauge(wake, place, now)
   for train in wake.trains {
+    invariant if shore.mirrors.is_empty() { gauge.echoes.is_empty() }
+
     // An echo has farther to come, so it's out of reach if the train is.
     if train.born > now or passage(wake.band, (place - train.origin).length_squared()) is none {
       continue

@@ -82,6 +82,20 @@ test "beside a wall, a record is the boat's waves plus its mirror image's, times
   }
 }
 
+// By the first claim of `Shore.routes`, having no route shows that `measure`'s first claim applies.
+test "a walled pool is shut off from a boat, and records nothing" {
+  pool = Shore.of([
+    block("North", (90, 40), (110, 41), 1.0),
+    block("South", (90, 19), (110, 20), 1.0),
+    block("East", (110, 19), (111, 41), 0.5),
+    block("West", (89, 19), (90, 41)),
+  ])
+  (wake, place) = (passing(30.0, 60.0), vec2(100.0, 30.0))
+  expect wake.trains.all(train => pool.routes(train.origin, place).is_empty())
+  expect measure(wake, pool, place, 60.0).spells.is_empty()
+  expect not measure(wake, Shore {}, place, 60.0).spells.is_empty()
+}
+
 // A pile that stands between a boat's track and a mooring, and is this many meters across.
 data Pile { x: u8, y: Offshore, size: Offshore }
 type Offshore = Int where 1 <= it <= 12

@@ -46,13 +46,13 @@ spec fn Shore.is_open_by(self, from: Point, turn: Point, to: Point) -> Bool {
   @is_open(from, turn) and @is_open(turn, to)
 }
 
-// Every way between the two touches a side, whether it's straight or turns once, anywhere at all.
-pub spec fn Shore.shuts_off(self, from: Point, to: Point) -> Bool {
-  not @is_open(from, to) and every turn: Point { not @is_open_by(from, turn, to) }
-}
-
 spec fn Shore.echoes_by(self, mirror: Mirror, origin: Point, place: Point) -> Bool {
   mirror.bounce(origin, place) is some(turn) and @is_open_by(origin, turn, place)
+}
+
+// The straight way between the two touches a side, and so does the way by each bounce.
+pub spec fn Shore.shuts_off(self, from: Point, to: Point) -> Bool {
+  not @is_open(from, to) and every mirror in @mirrors { not @echoes_by(mirror, from, to) }
 }
 
 spec fn Route.is_direct(self, origin: Point) -> Bool {
@@ -67,7 +67,7 @@ spec fn Route.is_echo(self, mirror: Mirror, origin: Point) -> Bool {
 
 // Returns each way that a train gets from where it was shed to a place, directly or by one bounce.
 pub fn Shore.routes(self, origin: Point, place: Point) -> List<Route> {
-  claim if @shuts_off(origin, place) { result.is_empty() }
+  claim result.is_empty() == @shuts_off(origin, place)
 
   // Each route is the straight one or an echo, whose way touches no side.
   claim every route in result {
