@@ -59,7 +59,8 @@ fn touch_between(from: Pose, to: Pose, start: Pose, leg: Leg, sides: [Segment]) 
     }
   }
 
-  halfway = start.sailed_to(leg, middle)
+  var halfway = start
+  halfway.sail_to(leg, middle)
   touch_between(from, halfway, start, leg, near) else touch_between(halfway, to, start, leg, near)
 }
 

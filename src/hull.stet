@@ -8,14 +8,12 @@ pub data Hull { length: F64, bow: Point, heading: Direction }
 pub fn Hull.middle(self) -> Point { @bow - @heading * (@length / 2.0) }
 pub fn Hull.stern(self) -> Point { @bow - @heading * @length }
 
-// Moves the bow along a leg, from where it is at one time to where it is at another.
-pub fn Hull.sail(edit self, leg: Leg, from: F64, to: F64) {
-  claim identical(@bow, leg.place_at(to)) and identical(@length, old @length)
+// Moves the bow a short way along a leg, while its track turns from `set_off` to `travel`.
+pub fn Hull.sail(edit self, leg: Leg, bow: Point, set_off: Point, travel: Point) {
+  claim identical(@bow, bow) and identical(@length, old @length)
   claim if leg.shape is :drift { identical(@heading, old @heading) }
 
-  bow = leg.place_at(to)
   if not leg.is_drift() {
-    (set_off, travel) = (leg.direction_at(from), leg.direction_at(to))
     pivoted = @pivoted_to(bow)
     steered = if @is_backing_along(set_off) { @held_astern(pivoted, travel) } else { pivoted }
     @heading = @skidded(steered, leg, set_off, travel) else steered
@@ -56,8 +54,7 @@ fn Hull.held_astern(self, pivoted: Point, travel: Point) -> Point {
 const least_alignment = 0.5
 
 // In a turn of less than about half its length in radius, pivoting would leave a hull backing, so
-// its stern skids outward instead. Returns its heading then, or none if `steered` keeps up with a
-// track that turns from `set_off` to `travel`.
+// its stern skids outward instead. Returns its heading then, or none if `steered` keeps up.
 fn Hull.skidded(self, steered: Point, leg: Leg, set_off: Point, travel: Point) -> Point? {
   if steered.dot(travel) >= least_alignment { return none }
 

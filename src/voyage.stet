@@ -9,12 +9,13 @@ import ./hull { Hull }
 import ./scene { Boat, Course }
 import ./waves { Band }
 
-pub data Pose { time: F64, hull: Hull }
+// `travel` is the way that the bow is moving along the leg that it's on.
+pub data Pose { time: F64, hull: Hull, travel: Point }
 
-pub fn Pose.sailed_to(self, leg: Leg, time: F64) -> Pose {
-  var sailed = @hull
-  sailed.sail(leg, @time, time)
-  Pose { time, hull: sailed }
+pub inline fn Pose.sail_to(edit self, leg: Leg, time: F64) {
+  travel = leg.direction_at(time)
+  @hull.sail(leg, leg.place_at(time), @travel, travel)
+  (@time, @travel) = (time, travel)
 }
 
 // Steps have to be short enough that even the shortest waves of two neighbors are less than a cycle
@@ -74,6 +75,7 @@ fn Pose.follow<E>(
   // A drift turns no hull.
   claim if leg.shape is :drift { identical(@hull.heading, old @hull.heading) }
 
+  @travel = leg.direction_at(leg.from.time)
   count = step_count(leg, band)
   extra_share = 1.0 - steps_for_cycles(leg, band).ceil() / F64(count)
   for step in 0..count {
@@ -95,10 +97,10 @@ fn Pose.follow<E>(
   @advance(leg, min(now, leg.to.time), on_advance)
 }
 
-fn Pose.advance<E>(edit self, leg: Leg, time: F64, on_advance: fn(Leg, Pose, Pose) fails E) {
-  next = @sailed_to(leg, time)
-  on_advance(leg, self, next)
-  self = next
+inline fn Pose.advance<E>(edit self, leg: Leg, time: F64, on_advance: fn(Leg, Pose, Pose) fails E) {
+  before = self
+  @sail_to(leg, time)
+  on_advance(leg, before, self)
 }
 
 // Returns which way a boat points if its course begins with a wait, until it moves.
@@ -120,7 +122,7 @@ pub fn sail<E>(
 ) -> Voyage {
   start = boat.course[0]
   resting = Hull { length: boat.length, bow: start.place(), heading: resting_heading(boat) }
-  var pose = Pose { time: start.time, hull: resting }, first_move: Leg? = none
+  var pose = Pose { time: start.time, hull: resting, travel: Point.zero() }, first_move: Leg? = none
   band = Band.of_hull(boat.length)
   legs = course.legs(boat.course, boat.length)
   proof legs_are_ordered(boat.course, legs)

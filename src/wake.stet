@@ -24,12 +24,14 @@ const section_ratio = 1.0 / 400.0
 const stern_share = 0.6
 
 // In each step, the bow heaps up the water that it displaces and the stern leaves a hollow.
-fn trains_of(leg: Leg, step: Step) -> (Train, Train) {
-  claim if is_on(leg, step.midway) { is_shed_on(leg, step.midway.hull.length, result.0, result.1) }
+fn trains_of(step: Step) -> (Train, Train) {
+  claim every leg: Leg {
+    if is_on(leg, step.midway) { is_shed_on(leg, step.midway.hull.length, result.0, result.1) }
+  }
 
   (born, midway) = (step.midway.time, step.midway.hull)
   distance = (step.end.hull.bow - step.start.hull.bow).length()
-  headway = distance * leg.direction_at(born).dot(midway.heading)
+  headway = distance * step.midway.travel.dot(midway.heading)
   volume = headway * section_ratio * midway.length.powi(2)
   (
     Train { born, origin: midway.bow, volume },
@@ -112,7 +114,7 @@ pub fn shed(boat: Boat, now: F64) -> Wake {
     invariant every train in trains { not (train.born > now) }
 
     if F64(trains.size) - waived >= max_trains { fail TooLong { boat: boat.name } }
-    (at_bow, at_stern) = trains_of(leg, step)
+    (at_bow, at_stern) = trains_of(step)
     prove is_on(leg, step.midway)
     prove is_shed_on(leg, boat.length, at_bow, at_stern)
     proof one_more_pair(legs, leg, boat.length, trains, at_bow, at_stern)
