@@ -1,4 +1,5 @@
-import ./helpers { Siting, Step, Triangles, block, piece, pieces_of }
+import ./helpers { block, piece }
+import ./inputs { Siting, Step, Triangles, pieces_of }
 import ./land
 
 fn Beam.columns(self, frame: Frame, row: Int) -> List<Int> {

@@ -1,5 +1,6 @@
 import ./course { Waypoint }
-import ./helpers { Jink, Jinks, Siting, block, boat, hooking_barge, jinking, piece, study_of }
+import ./helpers { Jinks, block, boat, hooking_barge, jinking, piece, study_of }
+import ./inputs { Siting }
 import ./land { Corner }
 import ./wake
 
@@ -15,15 +16,6 @@ fn expect_touch_at(time: F64, given: Boat, pieces: [Piece]) {
   }
 }
 
-fn sited(given: Boat, siting: Siting) -> Boat {
-  waypoints = given.course.map(waypoint => {
-    place = siting.place(waypoint.x, waypoint.y)
-    Waypoint { time: waypoint.time, x: place.x, y: place.y }
-  })
-
-  Boat { ..given, course: waypoints }
-}
-
 // A triangle that's a millimeter across, with a corner at this place.
 fn speck(place: Point) -> Piece {
   outline = [(0.0, 0.0), (0.001, 0.0), (0.0, 0.001)].map(((east, north)) => Corner {
@@ -35,16 +27,17 @@ fn speck(place: Point) -> Piece {
 }
 
 test "a bow that meets a bank, or only grazes a corner, is timed on any map" (siting: Siting) {
-  belle = sited(boat("a", 30.0, [(0, 0, 0), (40, 200, 0)]), siting)
+  belle = siting.boat(boat("a", 30.0, [(0, 0, 0), (40, 200, 0)]))
   for hit in [block("Bank", (101, -9), (500, 9)), piece("Point", [(101, 0), (110, 9), (90, 9)])] {
-    expect_touch_at(20.2, belle, [siting.piece(hit)])
+    expect_touch_at(siting.time(20.2), belle, [siting.piece(hit)])
   }
 }
 
 test "a boat may run along a quay with a millimeter to spare" (siting: Siting) {
   outline = [(-99.0, 0.001), (300.0, 0.001), (0.0, 50.0)].map(((x, y)) => Corner { x, y })
-  belle = sited(boat("a", 30.0, [(0, 0, 0), (40, 200, 0)]), siting)
-  expect aground([belle], [siting.piece(Piece { name: "Quay", outline })], 99.0) is none
+  belle = siting.boat(boat("a", 30.0, [(0, 0, 0), (40, 200, 0)]))
+  expect aground([belle], [siting.piece(Piece { name: "Quay", outline })], siting.time(99.0))
+    is none
 }
 
 test "a boat that starts on land, or across it, is aground once it has set out" {

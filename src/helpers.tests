@@ -1,3 +1,5 @@
+// Boats, land and studies for tests that give their own numbers. inputs.tests has the generated
+// ones.
 import ./course { Point, Waypoint }
 import ./land { Corner, Piece }
 import ./scene { Boat, Scene, Sun }
@@ -49,33 +51,6 @@ pub fn piece(name: Str, corners: [(Int, Int)], reflect: F64 = 0.0) -> Piece {
 // An upright rectangle between two opposite corners.
 pub fn block(name: Str, from: (Int, Int), to: (Int, Int), reflect: F64 = 0.0) -> Piece {
   piece(name, [from, (to.0, from.1), to, (from.0, to.1)], reflect)
-}
-
-// A way to lay a scene on the map, which rounds its numbers and should change nothing else.
-pub data Siting { radians: u8, is_on_grid: Bool }
-
-pub fn Siting.place(self, x: F64, y: F64) -> Point {
-  origin = if @is_on_grid { Point { x: 500_000.1, y: 5_000_000.1 } } else { Point.zero() }
-  origin + Point { x, y }.rotate(Point { x: F64(@radians).cos(), y: F64(@radians).sin() })
-}
-
-pub fn Siting.piece(self, given: Piece) -> Piece {
-  places = given.outline.map(corner => @place(corner.x, corner.y))
-  Piece { ..given, outline: places.map(place => Corner { x: place.x, y: place.y }) }
-}
-
-// On so small a grid, sides often cross, meet, lie along each other and line up with a source.
-pub type Step = Int where -4 <= it <= 4
-pub data Triangle { corners: [(Step, Step); 3], tenths: u8 }
-pub type Triangles = List<Triangle> where it.size <= 6
-
-pub fn pieces_of(triangles: [Triangle]) -> List<Piece> {
-  triangles
-    .map(given => {
-      corners = given.corners.map(((x, y)) => (10 * Int(x), 10 * Int(y)))
-      piece("a", corners, F64((given.tenths % 11 + 5) % 11) / 10.0)
-    })
-    .filter(given => given.has_three_corners() and not given.meets_itself())
 }
 
 pub fn study_of(boats: [Boat], now: F64, land: [Piece] = []) -> Study {

@@ -1,4 +1,5 @@
-import ./helpers { Siting, block, piece }
+import ./helpers { block, piece }
+import ./inputs { Siting }
 
 // Corners on so small a grid often repeat, line up and fall on other sides.
 type Step = Int where 0 <= it <= 3

@@ -1,6 +1,7 @@
-import ./course { Point, Waypoint }
-import ./helpers { Siting, block, boat, piece, study_of }
-import ./scene { Boat, Mooring }
+import ./course { Point }
+import ./helpers { block, boat, piece, study_of }
+import ./inputs { Siting }
+import ./scene { Mooring }
 
 // Returns the pixel at a place, in a picture with 1 m pixels.
 fn pixel_at(study: Study, x: F64, y: F64) -> List<u8> {
@@ -76,13 +77,10 @@ test "water that's shut off looks as if there were no boat, and so does the land
     piece("East", [(10, 5), (900, 5), (900, 7), (10, 7)]),
     block("Beyond", (-900, 20), (900, 30), 1.0),
   ].map(given => siting.piece(given))
-  course = [(0.0, -40.0), (16.0, 40.0)].map(((time, x)) => {
-    Waypoint { time, x: siting.place(x, 0.0).x, y: siting.place(x, 0.0).y }
-  })
-
+  (passing, now) = (siting.boat(boat("a", 30.0, [(0, -40, 0), (16, 40, 0)])), siting.time(16.0))
   frame = Frame { center: siting.place(0.0, 0.0), pixel: 2.0, width: 31, height: 31 }
-  busy = paint(study_of([Boat { name: "a", length: 30.0, course }], 16.0, barrier), frame).bytes
-  still = paint(study_of([], 16.0, barrier), frame).bytes
+  busy = paint(study_of([passing], now, barrier), frame).bytes
+  still = paint(study_of([], now, barrier), frame).bytes
   north = siting.place(0.0, 1.0) - frame.center
   for at in 0..31 * 31 {
     if (frame.place_of(at % 31, at / 31) - frame.center).dot(north) >= 6.0 {

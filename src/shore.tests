@@ -1,4 +1,5 @@
-import ./helpers { Siting, Step, Triangles, block, piece, pieces_of }
+import ./helpers { block, piece }
+import ./inputs { Siting, Step, Triangles, pieces_of }
 import ./land { Corner }
 
 test "a way that only grazes a corner or a side isn't clear, on any map" (siting: Siting) {

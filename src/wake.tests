@@ -2,6 +2,7 @@ import math { tau }
 import vectors { vec2 }
 import ./course { Point, Waypoint }
 import ./helpers { Jink, Jinks, boat, hooking_barge, jinking, plain_level, study_of }
+import ./inputs { Degrees, Siting }
 import ./scene { Azimuth }
 
 // A 30 m boat that has run east at 5 m/s, and whose bow is at the origin at time 0.
@@ -81,7 +82,6 @@ test "only trains within their lifetime are live" {
 
 // A leg of a generated course. It turns from the last one that moved, by whole degrees to the left.
 data Move { turn: Degrees, run: Run, pace: Pace }
-type Degrees = Int where -180 <= it <= 180
 type Moves = List<Move> where 1 <= it.size <= 6
 
 table Run | boat_lengths: F64 {
@@ -364,34 +364,17 @@ test "a boat that doubles straight back goes astern all the way, on any bearing 
   }
 }
 
-// Where a course lies on the chart, and when it starts. None of that should change its wake.
-data Placing { bearing: Degrees, is_on_grid: Bool, has_unix_times: Bool }
-
-fn Placing.place(self, given: Point) -> Point {
-  angle = F64(@bearing).to_radians()
-  origin = if @is_on_grid { vec2(500_000.0, 5_000_000.0) } else { vec2(0.0, 0.0) }
-  origin + given.rotate(vec2(angle.cos(), angle.sin()))
-}
-
-fn Placing.time(self, given: F64) -> F64 {
-  if @has_unix_times { given + 1.8e9 } else { given }
-}
-
-fn expect_same_wake(given: Boat, placing: Placing) {
-  waypoints = given.course.map(waypoint => {
-    place = placing.place(waypoint.place())
-    Waypoint { time: placing.time(waypoint.time), x: place.x, y: place.y }
-  })
-
+fn expect_same_wake(given: Boat, siting: Siting) {
   trains = shed(given, 1e10).trains
-  placed = shed(Boat { ..given, course: waypoints }, 1e10).trains
+  placed = shed(siting.boat(given), 1e10).trains
   expect placed.size == trains.size
 
   // No step of the bow heaps up more than this.
   full_volume = given.length.powi(3) / 10_000.0
   for index, train in trains {
-    expect placed[index].born.is_near(placing.time(train.born), 1e-5)
-    expect (placed[index].origin - placing.place(train.origin)).length() < given.length / 100.0
+    expect placed[index].born.is_near(siting.time(train.born), 1e-5)
+    expect (placed[index].origin - siting.place(train.origin.x, train.origin.y)).length()
+      < given.length / 100.0
     expect placed[index].volume.is_near(train.volume, full_volume / 100.0)
   }
 }
@@ -407,7 +390,7 @@ test "a turn that's just between a sweep and a swing is the same on any bearing"
   for bearing in -180..180 by 20 {
     expect_same_wake(
       Boat { name: "a", length, course: waypoints },
-      Placing { bearing, is_on_grid: true, has_unix_times: false },
+      Siting { angle: :degrees(bearing), origin: :map_grid, has_unix_times: false },
     )
   }
 }
@@ -419,10 +402,10 @@ fn with_round_turns(moves: [Move]) -> List<Move> {
 
 test "a wake is the same wherever its course lies, whichever way it faces and whenever it starts" (
   moves: Moves,
-  placing: Placing,
+  siting: Siting,
 ) {
-  expect_same_wake(boat_making(moves), placing)
-  expect_same_wake(boat_making(with_round_turns(moves)), placing)
+  expect_same_wake(boat_making(moves), siting)
+  expect_same_wake(boat_making(with_round_turns(moves)), siting)
 }
 
 // A leg that's under a tenth of a boat's length and under 0.2 m/s, by these thousandths of each.
@@ -496,7 +479,7 @@ test "in a drift, a boat of any size slides steadily, keeps its heading and shed
 }
 
 test "a leg that's on or over either limit of a drift is sailed, wherever and whenever it is" (
-  placing: Placing,
+  siting: Siting,
 ) {
   // Each is a boat's length, and a leg's meters and seconds.
   (length, meters, seconds) = each(
@@ -507,36 +490,28 @@ test "a leg that's on or over either limit of a drift is sailed, wherever and wh
     (30.0, 0.01, 0.002),
     (30.0, 40.0, 900.0),
   )
-  waypoints = [(0.1, 200.1), (0.1 + seconds, 200.1 + meters)].map(((time, x)) => {
-    place = placing.place(vec2(x, 0.0))
-    Waypoint { time: placing.time(time), x: place.x, y: place.y }
-  })
-
-  expect not shed(Boat { name: "a", length, course: waypoints }, 1e10).trains.is_empty()
+  given = boat("a", length, [(0.1, 200.1, 0), (0.1 + seconds, 200.1 + meters, 0)])
+  expect not shed(siting.boat(given), 1e10).trains.is_empty()
 }
 
 // Runs out for 40 lengths and comes back as far, by this many degrees off dead astern.
-fn out_and_back(length: F64, degrees: F64, placing: Placing) -> Boat {
+fn out_and_back(length: F64, degrees: F64, siting: Siting) -> Boat {
   (run, angle) = (40.0 * length, degrees.to_radians())
-  places = [vec2(-run, 0.0), vec2(0.0, 0.0), vec2(-angle.cos(), angle.sin()) * run]
-  waypoints = List.filled_by(3, index => {
-    place = placing.place(places[index])
-    Waypoint { time: placing.time(F64(index) * 20.0 * length.sqrt()), x: place.x, y: place.y }
-  })
-
-  Boat { name: "a", length, course: waypoints }
+  seconds = 20.0 * length.sqrt()
+  back = (2.0 * seconds, -angle.cos() * run, angle.sin() * run)
+  siting.boat(boat("a", length, [(0, -run, 0), (seconds, 0, 0), back]))
 }
 
 type WithinADegree = Int where -1000 <= it <= 1000  // In thousandths of a degree.
 
 test "a hull stays astern all the way down any track within 1 degree of dead astern" (
   off: WithinADegree,
-  placing: Placing,
+  siting: Siting,
   size: u8,
 ) {
   length = [0.1, 9.0, 20.0, 300.0][Int(size) % 4]
   for degrees in [F64(off) / 1000.0, 1.0, -1.0] {
-    given = out_and_back(length, degrees, placing)
+    given = out_and_back(length, degrees, siting)
     outward = (given.course[1].place() - given.course[0].place()).normalize_or_zero()
     expect (shed(given, 1e10).hull.heading - outward).length() < 1e-6
     expect bow_trains_by_leg(given)[1].all(train => train.volume < 0.0)
@@ -546,10 +521,10 @@ test "a hull stays astern all the way down any track within 1 degree of dead ast
 test "at any greater angle, it swings around within three lengths" (
   past: u16,
   is_left: Bool,
-  placing: Placing,
+  siting: Siting,
 ) {
   degrees = 1.001 + F64(past % 58_000) / 1000.0
-  given = out_and_back(20.0, if is_left { degrees } else { -degrees }, placing)
+  given = out_and_back(20.0, if is_left { degrees } else { -degrees }, siting)
   for train in bow_trains_by_leg(given)[1] {
     expect train.volume > 0.0 or (train.origin - given.course[1].place()).length() < 60.0
   }
