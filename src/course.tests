@@ -1,29 +1,18 @@
+import ./inputs { Hop, Stride, Turn, course_of, strides_of }
+
 const boat_length = 5.0
 
-data Move { seconds: u8, east: i8, north: i8 }
-
-fn course_of(moves: [Move]) -> List<Waypoint> {
-  var last = Waypoint { time: 0.0, x: 0.0, y: 0.0 }
-  var waypoints: List<Waypoint> = [last]
-  for move in moves {
-    last = Waypoint {
-      time: last.time + 1.0 + F64(move.seconds),
-      x: last.x + F64(move.east),
-      y: last.y + F64(move.north),
-    }
-
-    waypoints.push(last)
-  }
-
-  waypoints
+// The ticks are seconds, and the grid is of meters.
+fn hopping(hops: [Hop]) -> List<Waypoint> {
+  course_of(hops.map(hop => Stride { seconds: 1.0 + F64(hop.ticks), offset: hop.offset() }))
 }
 
 fn Leg.time_after(self, tenths: Int) -> F64 { @from.time + @duration() * F64(tenths) / 10.0 }
 fn Leg.place_after(self, tenths: Int) -> Point { @place_at(@time_after(tenths)) }
 
-test "a boat is at each waypoint at its time" (moves: List<Move>) {
-  waypoints = course_of(moves)
-  expect legs(waypoints, boat_length).size == moves.size
+test "a boat is at each waypoint at its time" (hops: List<Hop>) {
+  waypoints = hopping(hops)
+  expect legs(waypoints, boat_length).size == hops.size
   for index, leg in legs(waypoints, boat_length) {
     for waypoint in waypoints[index..index + 2] {
       expect leg.place_at(waypoint.time) == waypoint.place()
@@ -31,13 +20,12 @@ test "a boat is at each waypoint at its time" (moves: List<Move>) {
   }
 }
 
-test "later waypoints don't bend earlier legs" (moves: List<Move>, later: List<Move>) {
-  expect legs(course_of(moves + later), boat_length)[..moves.size]
-    == legs(course_of(moves), boat_length)
+test "later waypoints don't bend earlier legs" (hops: List<Hop>, later: List<Hop>) {
+  expect legs(hopping(hops + later), boat_length)[..hops.size] == legs(hopping(hops), boat_length)
 }
 
-test "the bow is never faster than the leg's bound" (moves: List<Move>) {
-  for leg in legs(course_of(moves), boat_length) {
+test "the bow is never faster than the leg's bound" (hops: List<Hop>) {
+  for leg in legs(hopping(hops), boat_length) {
     for tenth in 0..10 {
       distance = (leg.place_after(tenth + 1) - leg.place_after(tenth)).length()
       share = (leg.time_after(tenth + 1) - leg.time_after(tenth)) / leg.duration()
@@ -46,8 +34,8 @@ test "the bow is never faster than the leg's bound" (moves: List<Move>) {
   }
 }
 
-test "a leg's direction never overshoots by more than its bound" (moves: List<Move>) {
-  for leg in legs(course_of(moves), boat_length).filter(leg => not leg.is_drift()) {
+test "a leg's direction never overshoots by more than its bound" (hops: List<Hop>) {
+  for leg in legs(hopping(hops), boat_length).filter(leg => not leg.is_drift()) {
     angles = List.filled_by(11, tenths => {
       leg.turn_between(leg.leaving, leg.direction_at(leg.time_after(tenths)))
     })
@@ -62,8 +50,8 @@ test "a leg's direction never overshoots by more than its bound" (moves: List<Mo
   }
 }
 
-test "a leg has no jump or corner along its way" (moves: List<Move>) {
-  for leg in legs(course_of(moves), boat_length).filter(leg => not leg.is_drift()) {
+test "a leg has no jump or corner along its way" (hops: List<Hop>) {
+  for leg in legs(hopping(hops), boat_length).filter(leg => not leg.is_drift()) {
     places = List.filled_by(1001, step => {
       leg.place_at(leg.from.time + leg.duration() * F64(step) / 1000.0)
     })
@@ -77,8 +65,8 @@ test "a leg has no jump or corner along its way" (moves: List<Move>) {
   }
 }
 
-test "a leg's direction is the way that the bow is moving" (moves: List<Move>) {
-  for leg in legs(course_of(moves), boat_length) {
+test "a leg's direction is the way that the bow is moving" (hops: List<Hop>) {
+  for leg in legs(hopping(hops), boat_length) {
     for tenth in 0..10 {
       time = leg.time_after(tenth)
       step = leg.place_at(time + leg.duration() * 1e-6) - leg.place_at(time)
@@ -104,10 +92,10 @@ test "waypoints on a circle give a circle, and the boat then runs straight" {
 
 test "a boat that waits stays put, and one that reverses doesn't overshoot" {
   all = legs(
-    course_of([
-      Move { seconds: 9, east: 50, north: 0 },
-      Move { seconds: 9, east: -50, north: 0 },
-      Move { seconds: 9, east: 0, north: 0 },
+    hopping([
+      Hop { ticks: 9, east: 50, north: 0 },
+      Hop { ticks: 9, east: -50, north: 0 },
+      Hop { ticks: 9, east: 0, north: 0 },
     ]),
     boat_length,
   )
@@ -125,28 +113,18 @@ type Magnitude = Int where -30 <= it <= 60
 type Reaches = List<Reach> where 2 <= it.size <= 8
 
 // Returns a boat's length and its legs, for a course on a map grid with Unix times.
-fn voyage(reaches: [Reach], size: u8, start: i32) -> (F64, List<Leg>) {
-  var last = Waypoint { time: F64(start), x: F64(start) / 32.0, y: F64(start) / -64.0 }
-  var waypoints: List<Waypoint> = [last], bearing = 0.0
+fn legs_of(reaches: [Reach], size: u8, start: i32) -> (F64, List<Leg>) {
+  var turns = List<Turn>()
   for reach in reaches {
-    if reach.waits_first {
-      last.time += 7.0
-      waypoints.push(last)
-    }
-
-    bearing += (F64(reach.turn) / 10.0).to_radians()
+    if reach.waits_first { turns.push(Turn { degrees: 0.0, meters: 0.0, seconds: 7.0 }) }
     meters = 10.0.pow(F64(reach.magnitude) / 10.0)
-    last = Waypoint {
-      time: last.time + if reach.is_brisk { meters } else { 1e5 },
-      x: last.x + meters * bearing.cos(),
-      y: last.y + meters * bearing.sin(),
-    }
-
-    waypoints.push(last)
+    seconds = if reach.is_brisk { meters } else { 1e5 }
+    turns.push(Turn { degrees: F64(reach.turn) / 10.0, meters, seconds })
   }
 
+  first = Waypoint { time: F64(start), x: F64(start) / 32.0, y: F64(start) / -64.0 }
   length = [0.1, 2.0, 30.0, 1000.0][Int(size) % 4]
-  (length, legs(waypoints, length))
+  (length, legs(course_of(strides_of(turns), first), length))
 }
 
 test "a boat of any size keeps near lines of any length, anywhere on the map" (
@@ -154,7 +132,7 @@ test "a boat of any size keeps near lines of any length, anywhere on the map" (
   size: u8,
   start: i32,
 ) {
-  (length, all) = voyage(reaches, size, start)
+  (length, all) = legs_of(reaches, size, start)
   var line_before = 0.0
   for leg in all {
     (from, to) = (leg.from.place(), leg.to.place())
@@ -177,7 +155,7 @@ test "a leg starts at its waypoint, and really leaves and arrives the way that i
   size: u8,
   start: i32,
 ) {
-  for leg in voyage(reaches, size, start).1 {
+  for leg in legs_of(reaches, size, start).1 {
     expect (leg.place_at(leg.from.time) - leg.from.place()).length() <= 1e-6
     expect (leg.direction_at(leg.from.time) - leg.leaving).length() <= 1e-6
     expect (leg.direction_at(leg.to.time) - leg.arriving).length() <= 1e-6
@@ -186,7 +164,7 @@ test "a leg starts at its waypoint, and really leaves and arrives the way that i
 }
 
 test "a swing's arc meets its run without a jump or a corner" (reaches: Reaches, size: u8) {
-  for leg in voyage(reaches, size, 0).1 {
+  for leg in legs_of(reaches, size, 0).1 {
     :swing(swing) = leg.shape else continue
     center =
       leg.from.place() + vec2(-leg.leaving.y, leg.leaving.x) * swing.radius.copysign(swing.angle)

@@ -1,6 +1,5 @@
-import ./course { Waypoint }
-import ./helpers { Jinks, block, boat, hooking_barge, jinking, piece, study_of }
-import ./inputs { Siting }
+import ./helpers { block, boat, hooking_barge, piece, study_of }
+import ./inputs { Hop, Jinks, Siting, Stride, course_of, jinking }
 import ./land { Corner }
 import ./wake
 
@@ -88,25 +87,16 @@ test "of several boats and pieces, the first to touch are named" {
     and (found.boat, found.piece) == ("Wren", "Near")
 }
 
-// Short moves make waits, drifts, skids and reversals.
-data Move { seconds: u8, east: i8, north: i8, is_short: Bool }
-type Moves = List<Move> where 1 <= it.size <= 4
+// Each hop may be made a short one. Those make waits, drifts, skids and reversals.
+type Wanders = List<(Hop, Bool)> where 1 <= it.size <= 4
 
-fn wanderer(moves: [Move]) -> Boat {
-  var last = Waypoint { time: 0.0, x: 0.0, y: 0.0 }
-  var waypoints: List<Waypoint> = [last]
-  for move in moves {
-    scale = if move.is_short { 0.02 } else { 0.5 }
-    last = Waypoint {
-      time: last.time + 2.0 + F64(move.seconds % 20),
-      x: last.x + F64(move.east) * scale,
-      y: last.y + F64(move.north) * scale,
-    }
+fn wanderer(hops: [(Hop, Bool)]) -> Boat {
+  strides = hops.map(((hop, is_short)) => Stride {
+    seconds: 2.0 + F64(hop.ticks % 20),
+    offset: hop.offset() * if is_short { 0.02 } else { 0.5 },
+  })
 
-    waypoints.push(last)
-  }
-
-  Boat { name: "a", length: 30.0, course: waypoints, heading: 20.0 }
+  Boat { name: "a", length: 30.0, course: course_of(strides), heading: 20.0 }
 }
 
 fn drawn_at(given: Boat, now: F64) -> Hull { study_of([given], now).wakes[0].hull }
@@ -156,11 +146,11 @@ fn expect_speck_grounds(given: Boat, time: F64, part: u8) {
 }
 
 test "a speck under any part of a hull, as it's ever drawn, grounds it by then and for good" (
-  moves: Moves,
+  hops: Wanders,
   moment: u8,
   part: u8,
 ) {
-  given = wanderer(moves)
+  given = wanderer(hops)
   expect_speck_grounds(given, time_of(given, moment), part)
 }
 
@@ -176,7 +166,7 @@ const grazes: List<(List<(u8, i8, i8, Bool)>, u8, u8)> = [
 ]
 
 fn grazing(legs: [(u8, i8, i8, Bool)]) -> Boat {
-  wanderer(legs.map(((seconds, east, north, is_short)) => Move { seconds, east, north, is_short }))
+  wanderer(legs.map(((ticks, east, north, is_short)) => (Hop { ticks, east, north }, is_short)))
 }
 
 test "a speck that a keel passes by millimeters in a skid is hit or only grazed" {
@@ -201,10 +191,10 @@ test "a stake that a skidding keel passes by 12 cm is hit" {
   expect_touch_at(12.7, tug, [speck(vec2(38.31, 27.29))])
 }
 
-test "a wall only grounds a boat that's drawn within 5 mm of it" (moves: Moves) {
+test "a wall only grounds a boat that's drawn within 5 mm of it" (hops: Wanders) {
   set_time_limit(120s)
-  given = wanderer(moves)
-  end = given.course[moves.size].time
+  given = wanderer(hops)
+  end = given.course[hops.size].time
   reaches = List.filled_by(201, n => {
     hull = drawn_at(given, end * F64(n) / 200.0)
     max(hull.bow.y, hull.stern().y)
@@ -223,14 +213,12 @@ test "a wall only grounds a boat that's drawn within 5 mm of it" (moves: Moves) 
 }
 
 test "no train is shed from land, even by a boat that creeps around a tight turn" (
-  moves: Moves,
+  hops: Wanders,
   pick: u16,
 ) {
   // Each of these legs is one step, and shorter than a 30 m hull is taken to slide straight over.
-  waypoints = [(0.0, 0.0, 0.0), (0.01, 0.01, 0.0), (0.02, 0.01, 0.01)].map(
-    ((time, x, y)) => Waypoint { time, x, y }
-  )
-  for given in [wanderer(moves), Boat { name: "a", length: 30.0, course: waypoints }] {
+  creeping = boat("a", 30.0, [(0, 0, 0), (0.01, 0.01, 0), (0.02, 0.01, 0.01)])
+  for given in [wanderer(hops), creeping] {
     trains = wake.shed(given, 1e4).trains
     if trains.is_empty() { continue }
     train = trains[Int(pick) % trains.size]

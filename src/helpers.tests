@@ -19,31 +19,6 @@ pub fn hooking_barge(length: F64, pace: F64) -> Boat {
   Boat { ..given, course: given.course.map(at => Waypoint { ..at, time: at.time / pace }) }
 }
 
-// One leg of a tight maneuver, which turns from the last by whole degrees to the left. It's from a
-// thousandth to a third of the boat's length, so it may be sailed in a single step.
-pub data Jink { turn: Turn, size: u8, is_slow: Bool }
-pub type Turn = Int where -180 <= it <= 180
-pub type Jinks = List<Jink> where 1 <= it.size <= 4
-
-// A 100 m boat that runs a little way east, and then makes these moves.
-pub fn jinking(jinks: [Jink]) -> Boat {
-  var last = Waypoint { time: 1.0, x: 0.0, y: 0.0 }, bearing = 0.0
-  var course: List<Waypoint> = [Waypoint { time: 0.0, x: -3.0, y: 0.0 }, last]
-  for jink in jinks {
-    bearing += F64(jink.turn).to_radians()
-    meters = [2.0, 0.1, 0.7, 3.3, 8.0, 33.0][Int(jink.size) % 6]
-    last = Waypoint {
-      time: last.time + meters / if jink.is_slow { 3.0 } else { 20.0 },
-      x: last.x + meters * bearing.cos(),
-      y: last.y + meters * bearing.sin(),
-    }
-
-    course.push(last)
-  }
-
-  Boat { name: "a", length: 100.0, course }
-}
-
 pub fn piece(name: Str, corners: [(Int, Int)], reflect: F64 = 0.0) -> Piece {
   Piece { name, reflect, outline: corners.map(((x, y)) => Corner { x: F64(x), y: F64(y) }) }
 }

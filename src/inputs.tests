@@ -59,3 +59,94 @@ pub fn pieces_of(triangles: [Triangle]) -> List<Piece> {
     })
     .filter(given => given.has_three_corners() and not given.meets_itself())
 }
+
+// Every generated course is a list of strides. The types below draw them at different scales.
+pub data Stride { seconds: F64, offset: Point }
+
+pub fn course_of(
+  strides: [Stride],
+  start: Waypoint = Waypoint { time: 0.0, x: 0.0, y: 0.0 },
+) -> List<Waypoint> {
+  var waypoints: List<Waypoint> = [start], last = start
+  for stride in strides {
+    place = last.place() + stride.offset
+    last = Waypoint { time: last.time + stride.seconds, x: place.x, y: place.y }
+    waypoints.push(last)
+  }
+
+  waypoints
+}
+
+// A stride that turns by some degrees to the left of the one before it, or of east.
+pub data Turn { degrees: F64, meters: F64, seconds: F64 }
+
+pub fn strides_of(turns: [Turn]) -> List<Stride> {
+  var strides = List<Stride>(), radians = 0.0
+  for turn in turns {
+    radians += turn.degrees.to_radians()
+    offset = vec2(radians.cos(), radians.sin()) * turn.meters
+    strides.push(Stride { seconds: turn.seconds, offset })
+  }
+
+  strides
+}
+
+// A hop goes anywhere on a grid, at any speed. Each test gives the ticks and the grid their sizes.
+pub data Hop { ticks: u8, east: i8, north: i8 }
+
+pub fn Hop.offset(self) -> Point { vec2(F64(@east), F64(@north)) }
+
+// A move is a leg that a person might give a 30 m boat. It turns from the last one that moved.
+pub data Move { turn: Degrees, run: Run, pace: Pace }
+pub type Moves = List<Move> where 1 <= it.size <= 6
+
+pub table Run | boat_lengths: F64 {
+  wait        | 0.0
+  nudge       | 0.02
+  short       | 0.4
+  fair        | 2.0
+  long        | 7.0
+  longer      | 13.0
+  longest     | 40.0
+}
+
+pub table Pace | speed: F64 {
+  slow         | 2.0
+  steady       | 5.0
+  fast         | 12.0
+}
+
+pub fn boat_making(moves: [Move]) -> Boat {
+  turns = moves.map(move => {
+    meters = 30.0 * move.run.boat_lengths
+    degrees = if move.run is :wait { 0.0 } else { F64(move.turn) }
+    Turn { degrees, meters, seconds: 0.1 + meters / move.pace.speed }
+  })
+
+  Boat { name: "a", length: 30.0, course: course_of(strides_of(turns)) }
+}
+
+// A jink is a leg of a tight maneuver. It's from a thousandth to a third of the boat's length, so
+// it may be sailed in a single step.
+pub data Jink { turn: Degrees, size: u8, is_slow: Bool }
+pub type Jinks = List<Jink> where 1 <= it.size <= 4
+
+// A 100 m boat that runs a little way east to the origin, and then jinks.
+pub fn jinking(jinks: [Jink]) -> Boat {
+  var turns: List<Turn> = [Turn { degrees: 0.0, meters: 3.0, seconds: 1.0 }]
+  for jink in jinks {
+    meters = [2.0, 0.1, 0.7, 3.3, 8.0, 33.0][Int(jink.size) % 6]
+    speed = if jink.is_slow { 3.0 } else { 20.0 }
+    turns.push(Turn { degrees: F64(jink.turn), meters, seconds: meters / speed })
+  }
+
+  start = Waypoint { time: 0.0, x: -3.0, y: 0.0 }
+  Boat { name: "a", length: 100.0, course: course_of(strides_of(turns), start) }
+}
+
+// Returns a waypoint's time, or one that's some way along the leg from it.
+pub fn moment_in(given: Boat, waypoint: u8, eighths: u8) -> F64 {
+  leg = Int(waypoint) % (given.course.size - 1)
+  (from, to) = (given.course[leg].time, given.course[leg + 1].time)
+  from + (to - from) * F64(eighths % 8) / 8.0
+}

@@ -1,3 +1,5 @@
+import ./inputs { Stride, course_of }
+
 const sample = """
   \{"sun": \{"azimuth": 300}, "view": \{"x": 0, "y": 0, "width": 200},
    "moorings": [\{"name": "Dock", "x": 5, "y": -20.5}],
@@ -67,30 +69,23 @@ table Excess | millionths: F64 {
   far_over   | 59e6
 }
 
+fn Dash.stride(self) -> Stride {
+  seconds = F64(@tenths_of_seconds) / 10.0
+  meters = seconds * 50.0 * (1.0 + @excess.millionths / 1e6)
+  Stride { seconds, offset: vec2(F64(@bearing).cos(), F64(@bearing).sin()) * meters }
+}
+
 test "a scene is refused just when some leg of some boat is over 50 m/s, on any map and clock" (
   courses: [Dashes; 2],
   is_on_grid: Bool,
   has_unix_times: Bool,
 ) {
-  var boats = List<Boat>()
-  for index, dashes in courses {
-    origin = if is_on_grid { 5_000_000.1 } else { 0.1 }
-    var last = Waypoint { time: if has_unix_times { 1.8e9 } else { 0.1 }, x: origin, y: -origin }
-    var waypoints: List<Waypoint> = [last]
-    for dash in dashes {
-      seconds = F64(dash.tenths_of_seconds) / 10.0
-      meters = seconds * 50.0 * (1.0 + dash.excess.millionths / 1e6)
-      last = Waypoint {
-        time: last.time + seconds,
-        x: last.x + meters * F64(dash.bearing).cos(),
-        y: last.y + meters * F64(dash.bearing).sin(),
-      }
-
-      waypoints.push(last)
-    }
-
-    boats.push(Boat { name: "Boat {index}", length: 30.0, course: waypoints })
-  }
+  origin = if is_on_grid { 5_000_000.1 } else { 0.1 }
+  start = Waypoint { time: if has_unix_times { 1.8e9 } else { 0.1 }, x: origin, y: -origin }
+  boats = List.filled_by(2, index => {
+    course = course_of(courses[index].map(dash => dash.stride()), start)
+    Boat { name: "Boat {index}", length: 30.0, course }
+  })
 
   expect is_accepted(json.encode(Draft { sun: Sun { azimuth: 0.0 }, boats, view: none }))
     == courses.all(dashes => dashes.all(dash => dash.excess.millionths <= 0.0))

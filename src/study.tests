@@ -1,32 +1,26 @@
 import ./course { Waypoint }
 import ./frame { Frame }
 import ./helpers { study_of }
+import ./inputs { Hop, Stride, course_of }
 import ./scene { Boat, Mooring }
 import ./surface
 import ./sheet
 import ./picture
 
-// Moves are in sixteenths of a boat's length, and in quarters of sqrt(length / g) seconds, so that
+// Hops are in sixteenths of a boat's length, and in quarters of sqrt(length / g) seconds, so that
 // boats of every size shed few enough trains.
-data Move { duration: u8, east: i8, north: i8 }
-type Moves = List<Move> where 1 <= it.size <= 4
+type Hops = List<Hop> where 1 <= it.size <= 4
 
-test "any course can be studied and drawn" (moves: Moves, size: u8, start: i32, elapsed: u8) {
+test "any course can be studied and drawn" (hops: Hops, size: u8, start: i32, elapsed: u8) {
   length = [0.1, 7.0, 30.0, 1000.0][Int(size) % 4]
   tick = (length / 9.81).sqrt() / 4.0
   origin = F64(start) / 32.0
-  var last = Waypoint { time: F64(start), x: origin, y: -origin }
-  var waypoints: List<Waypoint> = [last]
-  for move in moves {
-    last = Waypoint {
-      time: last.time + (F64(move.duration) + 0.01) * tick,
-      x: last.x + F64(move.east) * length / 16.0,
-      y: last.y + F64(move.north) * length / 16.0,
-    }
+  strides = hops.map(hop => Stride {
+    seconds: (F64(hop.ticks) + 0.01) * tick,
+    offset: hop.offset() * (length / 16.0),
+  })
 
-    waypoints.push(last)
-  }
-
+  waypoints = course_of(strides, Waypoint { time: F64(start), x: origin, y: -origin })
   now = F64(start) + F64(elapsed) * tick
   var taken = study_of([Boat { name: "a", length, course: waypoints }], now).snapshot
   taken.moorings.push(Mooring { name: "At the start", x: origin, y: -origin })

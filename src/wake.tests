@@ -1,8 +1,8 @@
 import math { tau }
 import vectors { vec2 }
 import ./course { Point, Waypoint }
-import ./helpers { Jink, Jinks, boat, hooking_barge, jinking, plain_level, study_of }
-import ./inputs { Degrees, Siting }
+import ./helpers { boat, hooking_barge, plain_level, study_of }
+import ./inputs { Degrees, Jink, Jinks, Move, Moves, Run, Siting, boat_making, jinking, moment_in }
 import ./scene { Azimuth }
 
 // A 30 m boat that has run east at 5 m/s, and whose bow is at the origin at time 0.
@@ -78,44 +78,6 @@ test "only trains within their lifetime are live" {
   wake = steady_wake()
   expect wake.live_trains(50.0)
     == wake.trains.filter(train => train.born > 50.0 - wake.band.lifetime)
-}
-
-// A leg of a generated course. It turns from the last one that moved, by whole degrees to the left.
-data Move { turn: Degrees, run: Run, pace: Pace }
-type Moves = List<Move> where 1 <= it.size <= 6
-
-table Run | boat_lengths: F64 {
-  wait    | 0.0
-  nudge   | 0.02
-  short   | 0.4
-  fair    | 2.0
-  long    | 7.0
-  longer  | 13.0
-  longest | 40.0
-}
-
-table Pace | speed: F64 {
-  slow     | 2.0
-  steady   | 5.0
-  fast     | 12.0
-}
-
-fn boat_making(moves: [Move]) -> Boat {
-  var last = Waypoint { time: 0.0, x: 0.0, y: 0.0 }, bearing = 0.0
-  var waypoints: List<Waypoint> = [last]
-  for move in moves {
-    if move.run is not :wait { bearing += F64(move.turn).to_radians() }
-    meters = 30.0 * move.run.boat_lengths
-    last = Waypoint {
-      time: last.time + 0.1 + meters / move.pace.speed,
-      x: last.x + meters * bearing.cos(),
-      y: last.y + meters * bearing.sin(),
-    }
-
-    waypoints.push(last)
-  }
-
-  Boat { name: "a", length: 30.0, course: waypoints }
 }
 
 // Returns the trains that the bow sheds on the way to each waypoint after the first.
@@ -274,13 +236,6 @@ test "a move too small to square doesn't stretch the hull, or make the boat jump
   for step in 1..trains.size {
     expect (trains[step].origin - trains[step - 1].origin).length() < 1.0
   }
-}
-
-// Returns a waypoint's time, or one that's some way along the leg from it.
-fn moment_in(given: Boat, waypoint: u8, eighths: u8) -> F64 {
-  leg = Int(waypoint) % (given.course.size - 1)
-  (from, to) = (given.course[leg].time, given.course[leg + 1].time)
-  from + (to - from) * F64(eighths % 8) / 8.0
 }
 
 test "on any course, a snapshot's wake is all of the whole wake so far, and no more" (
