@@ -1,5 +1,6 @@
 import ./blame { Impact }
 import ./helpers { boat, study_of }
+import ./inputs { Letters, Wording, spelled }
 import ./reading { Line, attribute, key_in, lettering_in, lines_in, marks_in, number_in, words_of }
 import ./record { Extremes, Spell }
 import ./scene { Mooring }
@@ -44,20 +45,8 @@ test "each mooring gets a strip with its verdict, in the color of the boat" {
   expect drawn.count(`stroke="#7fe0ff"`) == 2 and not drawn.contains("#ffd166")
 }
 
-// A run of one printable ASCII character, or of a wide one from outside it.
-data Run { letter: u8, count: u8, ends_word: Bool }
-type Runs = List<Run> where it.size <= 6
-
 // The number keeps names apart.
-fn name_of(number: Int, runs: [Run]) -> Text {
-  var name = "{number}"
-  for run in runs {
-    letter = if run.letter < 200 { "{Char(32 + run.letter % 95)}" } else { "⛵" }
-    name.add(letter.repeat(1 + Int(run.count) % 40) + if run.ends_word { " " } else { "" })
-  }
-
-  name
-}
+fn name_of(number: Int, wording: [Letters]) -> Text { "{number}{spelled(wording, 40)}" }
 
 // At each mooring, these boats tie.
 fn study_with(names: [Text], moorings: [(Text, List<Text>)]) -> Study {
@@ -84,8 +73,8 @@ fn middles_in(drawn: Str) -> List<F64> {
 }
 
 test "every letter of a strip is shown, clear of the lines and of other strips, whatever the names" (
-  boats: [Runs; 3],
-  moorings: [(Runs, u8); 3],
+  boats: [Wording; 3],
+  moorings: [(Wording, u8); 3],
 ) {
   names = List.filled_by(3, n => name_of(n, boats[n]))
   study = study_with(
@@ -167,7 +156,7 @@ fn expect_own_lines(names: [Text], felt: [List<Text>]) {
 }
 
 test "the key shows every letter of any names, clear of each other and of the strips" (
-  boats: [Runs; 5],
+  boats: [Wording; 5],
   copies: u8,
 ) {
   names = List.filled_by(5 * (1 + Int(copies) % 3), n => name_of(10 + n, boats[n % 5]))
@@ -203,7 +192,7 @@ fn study_from(start: F64, moorings: [(Text, List<Text>)]) -> Study {
 }
 
 test "every strip has one mark at the picture's moment, whether or not it was rocked" (
-  names: [Runs; 2],
+  names: [Wording; 2],
 ) {
   (moment, x) = each((10.0, 400.0), (10.5, 665.0), (12.0, 1460.0))
   study = study_from(10.0, [(name_of(0, names[0]), []), (name_of(1, names[1]), ["Ark"])])

@@ -150,3 +150,18 @@ pub fn moment_in(given: Boat, waypoint: u8, eighths: u8) -> F64 {
   (from, to) = (given.course[leg].time, given.course[leg + 1].time)
   from + (to - from) * F64(eighths % 8) / 8.0
 }
+
+// Part of a name, which repeats one printable ASCII character, or a wide one from outside it.
+pub data Letters { letter: u8, count: u8, ends_word: Bool }
+pub type Wording = List<Letters> where it.size <= 6
+
+// Each part has up to `longest` letters.
+pub fn spelled(parts: [Letters], longest: Int) -> Text {
+  var name = ""
+  for run in parts {
+    letter = if run.letter < 200 { "{Char(32 + run.letter % 95)}" } else { "⛵" }
+    name.add(letter.repeat(1 + Int(run.count) % longest) + if run.ends_word { " " } else { "" })
+  }
+
+  name
+}

@@ -149,16 +149,16 @@ test "direct waves are scaled down to open water's height, and echoes are added 
 
 // A straight, steady run to the east. `pace` is its Froude number in hundredths, which is about 28
 // for the slower of the examples' boats. `tenths` are of the boat's length.
-data Run { size: u8, pace: Pace, tenths: Tenths }
+data SteadyRun { size: u8, pace: Pace, tenths: Tenths }
 type Pace = Int where 1 <= it <= 60
 type Tenths = Int where 2 <= it <= 15
 
-fn Run.length(self) -> F64 { [30.0, 1000.0, 100.0, 6.0][Int(@size) % 4] }
-fn Run.meters(self) -> F64 { @length() * F64(@tenths) / 10.0 }
-fn Run.seconds(self) -> F64 { @meters() / (F64(@pace) / 100.0 * (9.81 * @length()).sqrt()) }
+fn SteadyRun.length(self) -> F64 { [30.0, 1000.0, 100.0, 6.0][Int(@size) % 4] }
+fn SteadyRun.meters(self) -> F64 { @length() * F64(@tenths) / 10.0 }
+fn SteadyRun.seconds(self) -> F64 { @meters() / (F64(@pace) / 100.0 * (9.81 * @length()).sqrt()) }
 
 // The legs are alike if `unevenness` is 0, and otherwise they're long and short by turns.
-fn Run.with_legs(self, count: Int, unevenness: F64) -> Boat {
+fn SteadyRun.with_legs(self, count: Int, unevenness: F64) -> Boat {
   course = List.filled_by(count + 1, at => {
     done = (F64(at) + if at % 2 == 1 and at < count { unevenness } else { 0.0 }) / F64(count)
     Waypoint { time: @seconds() * done, x: @meters() * done, y: 0.0 }
@@ -168,7 +168,7 @@ fn Run.with_legs(self, count: Int, unevenness: F64) -> Boat {
 }
 
 test "a straight, steady run has the same heights, however many waypoints it has" (
-  run: Run,
+  run: SteadyRun,
   legs: u16,
   unevenness: u8,
   along: u8,

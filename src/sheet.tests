@@ -1,4 +1,5 @@
 import ./helpers { boat, study_of }
+import ./inputs { Wording, spelled }
 import ./frame { Pixels }
 import ./reading { lettering_in }
 import ./scene { Mooring }
@@ -27,25 +28,14 @@ test "a westbound boat's name is ahead of it, and not over its hull" {
     .contains(`x="736.0" y="738.0" text-anchor="end"`)
 }
 
-// A run of one printable ASCII character, or of a wide one from outside it.
-data Run { letter: u8, count: u8 }
-type Runs = List<Run> where it.size <= 3
-
 test "a name that can fit in the picture shows whole, wherever its place is" (
-  runs: Runs,
+  wording: Wording,
   across: u8,
   down: u8,
   preferred: Side,
   is_low: Bool,
 ) {
-  name = "A"
-    + runs
-      .map(run => {
-        letter = if run.letter < 200 { "{Char(33 + run.letter % 94)}" } else { "⛵" }
-        letter.repeat(Int(run.count) % 90)
-      })
-      .join("")
-
+  name = "A" + spelled(wording.first_items(3), 89)
   height: Pixels = if is_low { 22 } else { 1000 }
   frame = Frame { center: Point { x: 0.0, y: 0.0 }, pixel: 1.0, width: 1500, height }
   place = Point {
