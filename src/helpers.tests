@@ -5,7 +5,8 @@ import ./land { Corner, Piece }
 import ./scene { Boat, Scene, Sun }
 import ./snapshot { Snapshot }
 import ./study { Study }
-import ./wake { Wake }
+import ./wake { Wake, shed }
+import ./waves { Train }
 
 // Each waypoint is a time, an x and a y.
 pub fn boat(name: Str, length: F64, waypoints: [(F64, F64, F64)]) -> Boat {
@@ -19,6 +20,11 @@ pub fn hooking_barge(length: F64, pace: F64) -> Boat {
   Boat { ..given, course: given.course.map(at => Waypoint { ..at, time: at.time / pace }) }
 }
 
+// Runs east, turns, waits from 20 s to 30 s, and then runs north.
+pub fn turning_boat() -> Boat {
+  boat("a", 20.0, [(0, 0, 0), (10, 40, 0), (20, 70, 25), (30, 70, 25), (40, 70, 65)])
+}
+
 pub fn piece(name: Str, corners: [(Int, Int)], reflect: F64 = 0.0) -> Piece {
   Piece { name, reflect, outline: corners.map(((x, y)) => Corner { x: F64(x), y: F64(y) }) }
 }
@@ -30,6 +36,14 @@ pub fn block(name: Str, from: (Int, Int), to: (Int, Int), reflect: F64 = 0.0) ->
 
 pub fn study_of(boats: [Boat], now: F64, land: [Piece] = []) -> Study {
   Study.of(Snapshot.of(Scene { sun: Sun { azimuth: 300.0 }, boats, land, view: none }, now))
+}
+
+// Returns the trains that the bow sheds on the way to each waypoint after the first.
+pub fn bow_trains_by_leg(given: Boat) -> List<List<Train>> {
+  at_bow = shed(given, 1e10).trains.chunks(2).map(pair => pair[0])
+  List.filled_by(given.course.size - 1, leg => {
+    at_bow.filter(train => given.course[leg].time < train.born < given.course[leg + 1].time)
+  })
 }
 
 // The plain version of the water's level, which adds up every train and skips nothing.
