@@ -2,11 +2,11 @@
 // their scales, so that moorings can be compared at a glance.
 import markup
 import ./blame { Finding }
-import ./key { Block, Key }
+import ./key { Key }
 import ./record { Record }
 import ./report
 import ./study { Study }
-import ./svg { number, row_height, sheet_width }
+import ./svg { Block, number, row_height, sheet_width }
 import ./wrap
 
 const left = 400.0
@@ -149,27 +149,23 @@ fn marks(moment: F64, scales: Scales, edges: [F64], top: F64) -> List<Html> {
   parts
 }
 
-// The key goes between the heading and the strips.
-fn placed_key(study: Study, top: F64) -> Block {
-  Key.of(study).render(left, top + heading_height, key_width)
-}
+// The heading is at the top, and then come the key, the strips and the time axis. `edges` has where
+// each strip begins, and then where the last one ends.
+data Layout { key: Block, edges: List<F64>, height: F64 }
 
-// Returns where each strip begins, and then where the last one ends.
-fn strip_edges(study: Study, top: F64) -> List<F64> {
-  claim result.size == study.findings.size + 1
-  claim every index, finding in study.findings {
-    identical(result[index + 1], result[index] + strip_height(finding))
+fn Layout.of(findings: [Finding], key: Key, top: F64) -> Layout {
+  claim result.edges.size == findings.size + 1
+  claim every index, finding in findings {
+    identical(result.edges[index + 1], result.edges[index] + strip_height(finding))
   }
 
-  var edges: List<F64> = [top + heading_height + placed_key(study, top).height]
-  for index, finding in study.findings { edges.push(edges[index] + strip_height(finding)) }
+  placed_key = key.render(left, top + heading_height, key_width)
+  var edges: List<F64> = [top + heading_height + placed_key.height]
+  for index, finding in findings { edges.push(edges[index] + strip_height(finding)) }
 
-  edges
-}
-
-pub fn height(study: Study) -> F64 {
-  if study.findings.is_empty() { return 0.0 }
-  strip_edges(study, 0.0)[study.findings.size] + axis_height
+  // Every part is a whole number of units high, but adding them to `top` may have rounded them.
+  height = (edges[findings.size] - top).round() + axis_height
+  Layout { key: placed_key, edges, height }
 }
 
 spec fn is_due_a_mark(study: Study, moment: F64) -> Bool {
@@ -180,10 +176,10 @@ spec fn is_due_a_mark(study: Study, moment: F64) -> Bool {
 }
 
 // `moment` is the time that the picture shows.
-pub fn render(study: Study, moment: F64, top: F64) -> List<Html> {
+pub fn render(study: Study, key: Key, moment: F64, top: F64) -> Block {
   // Each mooring has a strip of its own, in order.
   claim every index, finding in study.findings {
-    has_caption(result, finding, Key.of(study), strip_edges(study, top)[index])
+    has_caption(result.parts, finding, key, Layout.of(study.findings, key, top).edges[index])
   }
 
   // The picture's moment is marked only if the study runs on past it, and the chart shows it.
@@ -191,15 +187,16 @@ pub fn render(study: Study, moment: F64, top: F64) -> List<Html> {
 
   // Then every strip has its mark.
   claim if is_due_a_mark(study, moment) and Scales.covering(study.findings) is some(known) {
-    edges = strip_edges(study, top)
+    edges = Layout.of(study.findings, key, top).edges
     every index in 0..study.findings.size {
-      result.has(mark(known.x_of(moment), edges[index] + 3.0, edges[index + 1] - 3.0))
+      result.parts.has(mark(known.x_of(moment), edges[index] + 3.0, edges[index + 1] - 3.0))
     }
   }
 
-  if study.findings.is_empty() { return [] }
+  if study.findings.is_empty() { return Block { parts: [], height: 0.0 } }
+  layout = Layout.of(study.findings, key, top)
   var parts: List<Html> = [
-    "<rect y=\"{top}\" width=\"{sheet_width}\" height=\"{height(study)}\" fill=\"{svg.background}\"/>\n",
+    "<rect y=\"{top}\" width=\"{sheet_width}\" height=\"{layout.height}\" fill=\"{svg.background}\"/>\n",
     svg.text(
       "The water's level at each mooring, with a line for each boat",
       left,
@@ -209,11 +206,10 @@ pub fn render(study: Study, moment: F64, top: F64) -> List<Html> {
     ),
   ]
 
-  parts.append(placed_key(study, top).parts)
+  parts.append(layout.key.parts)
 
-  key = Key.of(study)
   scales = Scales.covering(study.findings)
-  edges = strip_edges(study, top)
+  edges = layout.edges
   if scales is some(known) {
     parts.append(time_axis(known, edges[0], edges[study.findings.size]))
   }
@@ -226,5 +222,5 @@ pub fn render(study: Study, moment: F64, top: F64) -> List<Html> {
     parts.append(marks(moment, known, edges, top))
   }
 
-  parts
+  Block { parts, height: layout.height }
 }

@@ -4,7 +4,7 @@ import ./inputs { Letters, Wording, spelled }
 import ./reading { Line, attribute, key_in, lettering_in, lines_in, marks_in, number_in, words_of }
 import ./record { Extremes, Spell }
 import ./scene { Mooring }
-import ./frame { Frame }
+import ./frame { Frame, Pixels }
 import ./picture
 import ./sheet
 
@@ -32,7 +32,7 @@ test "each mooring gets a strip with its verdict, in the color of the boat" {
     boat("Belle", 30.0, [(0, 0, 0), (20, 100, 0)]),
   ]
   var study = study_of(boats, 20.0)
-  expect render(study, 20.0, 0.0).is_empty() and height(study) == 0.0
+  expect chart_of(study).parts.is_empty() and chart_of(study).height == 0.0
 
   moorings = [Mooring { name: "Dock", x: 30.0, y: 9.0 }, Mooring { name: "Pool", x: 9e3, y: 0.0 }]
   study.findings =
@@ -61,8 +61,18 @@ fn study_with(names: [Text], moorings: [(Text, List<Text>)]) -> Study {
   study
 }
 
+fn chart_of(study: Study, moment: F64? = none) -> Block {
+  render(study, Key.of(study), moment else study.snapshot.now, 0.0)
+}
+
 fn markup_of(study: Study, moment: F64? = none) -> Text {
-  render(study, moment else study.snapshot.now, 0.0).map(part => part.text()).join("")
+  chart_of(study, moment).parts.map(part => part.text()).join("")
+}
+
+test "a chart is just as high under a picture of any size" (width: Pixels, height: Pixels) {
+  study = study_with(["Ark", "Belle"], [("Dock", ["Ark", "Belle"]), ("Pool", [])])
+  top = F64(height) * (sheet_width / F64(width))
+  expect render(study, Key.of(study), 0.0, top).height == chart_of(study).height
 }
 
 // Each strip has a line for still water, and its waves swing 42 to either side.
@@ -104,7 +114,7 @@ test "every letter of a strip is shown, clear of the lines and of other strips, 
     bottom = max(rows[next - 1].y + 5.0, middles[index] + 42.0)
   }
 
-  expect next == rows.size and bottom <= height(study) - 30.0
+  expect next == rows.size and bottom <= chart_of(study).height - 30.0
 }
 
 fn channels_of(color: Str) -> List<Int> {

@@ -2,7 +2,7 @@
 import markup
 import ./blame { Finding }
 import ./study { Study }
-import ./svg { number, row_height }
+import ./svg { Block, number, row_height }
 import ./wrap
 
 pub data Pen { color: Text, dashes: Text }
@@ -79,8 +79,6 @@ pub fn Key.pen_of(self, boat: Str) -> Pen {
 const sample_length = 40
 const indent = sample_length + 10  // From the start of a sample to its name.
 const gap = 24                     // From the end of the longest name to the next column.
-
-pub data Block { parts: List<Html>, height: F64 }
 
 // Sets the key out in as many columns as fit.
 pub fn Key.render(self, left: F64, top: F64, width: Int) -> Block {

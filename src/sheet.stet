@@ -61,22 +61,25 @@ fn scale_bar(frame: Frame, now: F64) -> Html {
 // the same scene, so its key has a pen for every boat in the picture.
 pub fn render(shown: Study, reported: Study, image: Picture) -> Text {
   // The chart is of the reported study. That its markup then goes into the sheet is only tested.
-  claim before chart.render(charted, moment, _) {
-    identical(charted, reported) and identical(moment, shown.snapshot.now)
+  claim before chart.render(charted, pens, moment, _) {
+    identical(charted, reported)
+      and identical(pens, Key.of(reported))
+      and identical(moment, shown.snapshot.now)
   }
 
-  frame = image.frame
+  (frame, key) = (image.frame, Key.of(reported))
+  below = chart.render(reported, key, shown.snapshot.now, picture_height(frame))
 
   // A viewer would stretch a sheet that isn't a whole number of pixels high.
-  rows = F64(frame.height) + (chart.height(reported) / zoom(frame)).ceil()
+  rows = F64(frame.height) + (below.height / zoom(frame)).ceil()
   height = rows * zoom(frame)
   sheet: Html = """
     <svg xmlns="http://www.w3.org/2000/svg" width="{frame.width}" height="{rows}" viewBox="0 0 {sheet_width} {height}" font-family="sans-serif" font-size="17">
     <title>Wakes on the river</title>
     <rect width="100%" height="100%" fill="{svg.background}"/>
     {tiles.render(image)}<g stroke="#0a2c3c" stroke-width="3" stroke-linejoin="round" paint-order="stroke">
-    {labels(shown, Key.of(reported), frame)}{scale_bar(frame, shown.snapshot.now)}</g>
-    {chart.render(reported, shown.snapshot.now, picture_height(frame))}</svg>
+    {labels(shown, key, frame)}{scale_bar(frame, shown.snapshot.now)}</g>
+    {below.parts}</svg>
 
     """
   sheet.text()

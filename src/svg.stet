@@ -4,6 +4,9 @@ import markup
 // The sheet is laid out at this width, and scaled to the picture's.
 pub const sheet_width = 1500.0
 
+// Markup that takes up this much of the sheet's height.
+pub data Block { parts: List<Html>, height: F64 }
+
 pub fn number(x: F64) -> Text { x.to_fixed(1) }
 
 // Returns the largest of 1, 2, 5, 10, 20 and so on that isn't above a positive limit.
