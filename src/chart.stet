@@ -6,17 +6,26 @@ import ./key { Key }
 import ./record { Record }
 import ./report
 import ./study { Study }
-import ./svg { Block, number, row_height, sheet_width }
+import ./svg { Block, margin, number, row_height, sheet_width }
 import ./wrap
 
+// These are across the sheet. The boats' lines run from `left` to `right`.
 const left = 400.0
 const right = sheet_width - 40.0
-const key_width = 1060  // From left to right.
-const heading_height = 44.0
+const key_width = 1060      // From left to right.
+const caption_width = 360   // A strip's words start at the margin, and end before its lines begin.
 const legend_left = 1080.0  // The heading ends before this.
-const caption_width = 360   // A strip's words start at 24, and have to end before its lines begin.
+
+// These are down it. A baseline is measured from the top of its own part.
+const heading_height = 44.0
+const heading_baseline = 30.0
+const caption_baseline = 32.0
+const strip_padding = 30.0  // The room above and below a strip's words, together.
+const swing = 42.0          // How far the largest level is drawn from a strip's middle.
+const mark_inset = 3.0      // A mark stops this far short of its strip's edges.
 const axis_height = 40.0
-const swing = 42.0  // How far the largest level is drawn from a strip's middle.
+const axis_baseline = 22.0
+
 const muted = "#93b4bb"
 
 data Scales { start: F64, end: F64, largest_level: F64 }
@@ -71,7 +80,7 @@ fn verdict_rows(finding: Finding) -> List<Text> {
 
 // A strip has room for its name, its verdict and one more row for the wave height.
 fn strip_height(finding: Finding) -> F64 {
-  30.0 + row_height * F64(name_rows(finding).size + verdict_rows(finding).size + 1)
+  strip_padding + row_height * F64(name_rows(finding).size + verdict_rows(finding).size + 1)
 }
 
 spec fn has_rows(parts: [Html], rows: [Text], y: F64, color: Str) -> Bool {
@@ -95,15 +104,16 @@ fn strip(finding: Finding, key: Key, scales: Scales?, top: F64) -> List<Html> {
 
   (name, verdict) = (name_rows(finding), verdict_rows(finding))
   color = finding.worst().map(worst => key.pen_of(worst.boat).color) else muted
-  verdict_y = top + 32.0 + row_height * F64(name.size)
-  var parts = svg.paragraph(name, 24.0, top + 32.0, svg.plain)
-  parts.append(svg.paragraph(verdict, 24.0, verdict_y, color))
+  name_y = top + caption_baseline
+  verdict_y = name_y + row_height * F64(name.size)
+  var parts = svg.paragraph(name, margin, name_y, svg.plain)
+  parts.append(svg.paragraph(verdict, margin, verdict_y, color))
 
   middle = top + strip_height(finding) / 2.0
   parts.push("<path d=\"M{left} {number(middle)}H{right}\" stroke=\"#35596a\"/>\n")
   if finding.worst() is some(worst) and scales is some(known) {
     words = "{report.meters(worst.height_mm)} from crest to trough"
-    parts.push(svg.text(words, 24.0, verdict_y + row_height * F64(verdict.size), :start, muted))
+    parts.push(svg.text(words, margin, verdict_y + row_height * F64(verdict.size), :start, muted))
     for impact in finding.impacts {
       parts.push(key.pen_of(impact.boat).draw(outline(impact.record, known, middle)))
     }
@@ -118,7 +128,7 @@ fn time_axis(scales: Scales, top: F64, bottom: F64) -> List<Html> {
   while tick * step <= scales.end {
     x = scales.x_of(tick * step)
     parts.push("<path d=\"M{number(x)} {number(top)}V{number(bottom)}\" stroke=\"#1d4252\"/>\n")
-    parts.push(svg.text(report.seconds(tick * step), x, bottom + 22.0, :middle, muted))
+    parts.push(svg.text(report.seconds(tick * step), x, bottom + axis_baseline, :middle, muted))
     tick += 1.0
   }
 
@@ -139,11 +149,15 @@ fn marks(moment: F64, scales: Scales, edges: [F64], top: F64) -> List<Html> {
 
   var parts: List<Html> = [
     mark(legend_left, top + 13.0, top + 34.0),
-    svg.text("The picture's moment, {report.seconds(moment)}", legend_left + 14.0, top + 30.0),
+    svg.text(
+      "The picture's moment, {report.seconds(moment)}",
+      legend_left + 14.0,
+      top + heading_baseline,
+    ),
   ]
 
   for index in 0..edges.size - 1 {
-    parts.push(mark(scales.x_of(moment), edges[index] + 3.0, edges[index + 1] - 3.0))
+    parts.push(mark(scales.x_of(moment), edges[index] + mark_inset, edges[index + 1] - mark_inset))
   }
 
   parts
@@ -200,7 +214,7 @@ pub fn render(study: Study, key: Key, moment: F64, top: F64) -> Block {
     svg.text(
       "The water's level at each mooring, with a line for each boat",
       left,
-      top + 30.0,
+      top + heading_baseline,
       :start,
       muted,
     ),

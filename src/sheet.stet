@@ -7,11 +7,10 @@ import ./key { Key }
 import ./picture { Picture }
 import ./report
 import ./study { Study }
-import ./svg { number, sheet_width }
+import ./svg { margin, number, sheet_width, zoom }
 import ./tiles
 import ./wrap
 
-fn zoom(frame: Frame) -> F64 { sheet_width / F64(frame.width) }
 fn picture_height(frame: Frame) -> F64 { F64(frame.height) * zoom(frame) }
 
 type Side = west | east
@@ -51,10 +50,10 @@ fn labels(study: Study, key: Key, frame: Frame) -> List<Html> {
 
 fn scale_bar(frame: Frame, now: F64) -> Html {
   meters = svg.round_step(frame.pixel * F64(frame.width) / 7.0)
-  y = picture_height(frame) - 24.0
-  outline = "M24 {number(y - 6.0)}v6h{number(meters / frame.pixel * zoom(frame))}v-6"
-  caption = svg.text("{meters.without_exponent()} m, at {report.seconds(now)}", 24.0, y - 14.0)
-  "<path d=\"{outline}\" fill=\"none\" stroke=\"#eef6f2\" stroke-width=\"2\"/>\n{caption}"
+  y = picture_height(frame) - margin
+  outline = "M{margin} {number(y - 6.0)}v6h{number(meters / frame.pixel * zoom(frame))}v-6"
+  caption = svg.text("{meters.without_exponent()} m, at {report.seconds(now)}", margin, y - 14.0)
+  "<path d=\"{outline}\" fill=\"none\" stroke=\"{svg.plain}\" stroke-width=\"2\"/>\n{caption}"
 }
 
 // `shown` is the study that the image was painted from. `reported` is the same, or a later one of

@@ -1,8 +1,15 @@
 // What the parts of the SVG sheet share.
 import markup
+import ./frame { Frame }
 
 // The sheet is laid out at this width, and scaled to the picture's.
 pub const sheet_width = 1500.0
+
+// Returns how many of the sheet's units one of the picture's pixels takes.
+pub fn zoom(frame: Frame) -> F64 { sheet_width / F64(frame.width) }
+
+// The scale and the strips' words start this far from the sheet's edge.
+pub const margin = 24.0
 
 // Markup that takes up this much of the sheet's height.
 pub data Block { parts: List<Html>, height: F64 }

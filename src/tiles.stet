@@ -24,13 +24,16 @@ fn image(width: Int, bytes: [u8], top: F64, height: F64) -> Html {
   "<image y=\"{top}\" width=\"{sheet_width}\" height=\"{height}\" preserveAspectRatio=\"none\" href=\"{pixels}\"/>\n{breather}\n"
 }
 
-// Returns the width and the bytes of a small copy, with one pixel for each square of `spare_rows`.
+// A thumbnail has one pixel for each square that's this many of the picture's across.
+const thumbnail_scale = 16
+
+// Returns the width and the bytes of a small copy.
 fn thumbnail(picture: Picture) -> (Int, List<u8>) {
   (width, height) = (picture.frame.width, picture.frame.height)
   var bytes = List<u8>()
-  for top in 0..height by spare_rows {
-    for left in 0..width by spare_rows {
-      (bottom, right) = (min(top + spare_rows, height), min(left + spare_rows, width))
+  for top in 0..height by thumbnail_scale {
+    for left in 0..width by thumbnail_scale {
+      (bottom, right) = (min(top + thumbnail_scale, height), min(left + thumbnail_scale, width))
       for channel in 0..3 {
         var total = 0
         for row in top..bottom {
@@ -44,12 +47,12 @@ fn thumbnail(picture: Picture) -> (Int, List<u8>) {
     }
   }
 
-  (width.ceil_div(spare_rows), bytes)
+  (width.ceil_div(thumbnail_scale), bytes)
 }
 
 pub fn render(picture: Picture) -> List<Html> {
   (width, height) = (picture.frame.width, picture.frame.height)
-  zoom = sheet_width / F64(width)
+  zoom = svg.zoom(picture.frame)
   most_rows = max_tile_bytes / (3 * width + 1)
   if height <= most_rows {
     return [image(width, picture.bytes, 0.0, F64(height) * zoom)]
