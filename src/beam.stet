@@ -1,7 +1,7 @@
 // Which water a train reaches, a whole row of the picture at a time. It gives what `Shore.routes`
 // does for each place by itself, which would take far too long for every pixel.
 import vectors { vec2 }
-import ./course { Point }
+import ./course { Point, in_axes_of }
 import ./frame { Frame }
 import ./mirror { Mirror, standoff }
 import ./segment { Segment, hair }
@@ -43,10 +43,13 @@ inline fn shadow_at(side: Segment, y: F64) -> Stretch? {
   Stretch.between(near, far).widened(hair)
 }
 
+fn Beam.among(sides: [Segment], origin: Point) -> Beam {
+  Beam { route: Route.direct(origin), apex: origin, blockers: sides_facing(sides, origin) }
+}
+
 // Returns the beam that goes straight from a place. It's right for this many meters.
 pub fn Beam.direct(shore: Shore, origin: Point, reach: F64) -> Beam {
-  near = shore.sides.filter(side => side.distance_to(origin) <= reach)
-  Beam { route: Route.direct(origin), apex: origin, blockers: sides_facing(near, origin) }
+  Beam.among(shore.sides_near(origin, reach), origin)
 }
 
 // Returns the part of a side that's on the left of a line.
@@ -70,9 +73,12 @@ fn Beam.add_echoes(self, edit echoes: List<Beam>, mirror: Mirror, sides: [Segmen
   var lit: List<Stretch> = [
     Stretch { start: start * height / source.y, end: end * height / source.y },
   ]
-  unturn = vec2(mirror.along.x, -mirror.along.y)
   for side in @blockers {
-    turned = Segment { from: side.from.rotate(unturn), to: side.to.rotate(unturn) }
+    turned = Segment {
+      from: in_axes_of(mirror.along, side.from),
+      to: in_axes_of(mirror.along, side.to),
+    }
+
     if shadow_at(turned, -height) is some(shadow) { stretch.cut(edit lit, shadow) }
     if lit.is_empty() { return }
   }
@@ -95,8 +101,8 @@ fn Beam.add_echoes(self, edit echoes: List<Beam>, mirror: Mirror, sides: [Segmen
 
 // Returns the direct beam from a place and all of its echoes. They're right for this many meters.
 pub fn all_from(shore: Shore, origin: Point, reach: F64) -> List<Beam> {
-  direct = Beam.direct(shore, origin, reach)
-  near = shore.sides.filter(side => side.distance_to(origin) <= reach)
+  near = shore.sides_near(origin, reach)
+  direct = Beam.among(near, origin)
   var beams: List<Beam> = [direct]
   for mirror in shore.mirrors {
     if mirror.line().distance_to(origin) <= reach { direct.add_echoes(edit beams, mirror, near) }

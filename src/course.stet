@@ -107,6 +107,11 @@ pub fn turned(direction: Point, angle: F64) -> Point {
   direction.rotate(vec2(angle.cos(), angle.sin()))
 }
 
+// Returns how far an offset goes along a unit direction, and how far to its left.
+pub inline fn in_axes_of(direction: Point, offset: Point) -> Point {
+  vec2(direction.dot(offset), direction.cross(offset))
+}
+
 // A micrometer is allowed for rounding.
 pub spec fn is_at(place: Point, waypoint: Waypoint) -> Bool {
   (place.x - waypoint.x).abs() <= 1e-6 and (place.y - waypoint.y).abs() <= 1e-6

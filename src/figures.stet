@@ -1,7 +1,7 @@
 // Paints the hulls and the mooring buoys over the water.
 import shading { Rgb, black, srgb }
 import vectors { vec2 }
-import ./course { Point }
+import ./course { Point, in_axes_of }
 import ./frame { Frame }
 import ./hull { Hull }
 import ./water { Light, blend }
@@ -38,20 +38,17 @@ fn fill(edit color: Rgb, outside: F64, paint: Rgb, opacity: F64 = 1.0) {
   }
 }
 
-fn in_hull_terms(offset: Point, hull: Hull) -> Point {
-  vec2(hull.heading.dot(offset), hull.heading.cross(offset))
-}
-
 pub fn paint_hull(edit colors: [Rgb], hull: Hull, light: Light, frame: Frame, row: Int) {
   (top, bottom) = frame.rows_near(hull.middle(), hull.length)
   if not (top <= row < bottom) { return }
 
   // What's at this offset toward the sun casts its shadow here.
-  sunward = in_hull_terms(light.toward.xy().to_f64(), hull) * 0.045
+  sunward = in_axes_of(hull.heading, light.toward.xy().to_f64()) * 0.045
   scale = hull.length / frame.pixel
   (first, end) = frame.columns_near(hull.middle(), hull.length)
   for column in first..end {
-    at = in_hull_terms((frame.place_of(column, row) - hull.middle()) * (1.0 / hull.length), hull)
+    offset = (frame.place_of(column, row) - hull.middle()) * (1.0 / hull.length)
+    at = in_axes_of(hull.heading, offset)
     from_funnel = (at - vec2(0.06, 0.0)).length()
     edit color = colors[column]
     fill(edit color, outside_hull(at + sunward) * scale, black, 0.5)

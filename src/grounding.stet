@@ -1,6 +1,6 @@
 // Finds whether a boat has run aground, by following the same voyage that its wake is shed from.
 import vectors { vec2 }
-import ./course { Leg, Point }
+import ./course { Leg, Point, in_axes_of }
 import ./hull { Hull }
 import ./land { Piece }
 import ./scene { Boat }
@@ -21,11 +21,6 @@ data Touch { time: F64, side: Segment }
 
 pub fn keel_of(hull: Hull) -> Segment { Segment { from: hull.stern(), to: hull.bow } }
 
-// Returns how far a place is ahead of the bow, and how far to its left.
-fn seen_from(hull: Hull, place: Point) -> Point {
-  vec2(hull.heading.dot(place - hull.bow), hull.heading.cross(place - hull.bow))
-}
-
 // A keel that's clear of a side can only come to touch it with an end of one or the other. Each
 // end's whole way is tried, so no land is too thin or too small to be found.
 fn slides_onto(from: Hull, to: Hull, side: Segment) -> Bool {
@@ -34,7 +29,10 @@ fn slides_onto(from: Hull, to: Hull, side: Segment) -> Bool {
     or side.touches(Segment { from: from.bow, to: to.bow })
     or side.touches(Segment { from: from.stern(), to: to.stern() })
     or [side.from, side.to].any(corner => {
-      own_keel.touches(Segment { from: seen_from(from, corner), to: seen_from(to, corner) })
+      own_keel.touches(Segment {
+        from: in_axes_of(from.heading, corner - from.bow),
+        to: in_axes_of(to.heading, corner - to.bow),
+      })
     })
 }
 
@@ -69,7 +67,7 @@ fn touch_between(from: Pose, to: Pose, start: Pose, leg: Leg, sides: [Segment]) 
 data Vicinity { center: Point, sides: List<Segment> }
 
 fn Vicinity.of(bow: Point, length: F64, shore: Shore) -> Vicinity {
-  Vicinity { center: bow, sides: shore.sides.filter(side => side.distance_to(bow) <= 3.0 * length) }
+  Vicinity { center: bow, sides: shore.sides_near(bow, 3.0 * length) }
 }
 
 fn Vicinity.keep_up(edit self, hull: Hull, shore: Shore) {

@@ -106,7 +106,8 @@ fn drawn_at(given: Boat, now: F64) -> Hull { study_of([given], now).wakes[0].hul
 fn only_grazes(given: Boat, place: Point, time: F64) -> Bool {
   // The place is seen for up to a second each way, and most often near the time itself.
   ways = [-1.0, 1.0].map(way => List.filled_by(100, n => {
-    seen_from(drawn_at(given, max(time + way * (F64(n) / 100.0).powi(3), 0.0)), place)
+    hull = drawn_at(given, max(time + way * (F64(n) / 100.0).powi(3), 0.0))
+    vec2(hull.heading.dot(place - hull.bow), hull.heading.cross(place - hull.bow))
   }))
 
   keel = Segment { from: vec2(-given.length, 0.0), to: vec2(0.0, 0.0) }

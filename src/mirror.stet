@@ -1,6 +1,6 @@
 // The parts of the land's sides that send waves back. No two of them lie along each other.
 import vectors { vec2 }
-import ./course { Point }
+import ./course { Point, in_axes_of }
 import ./land { Piece }
 import ./segment { Segment, hair }
 import ./stretch { Stretch }
@@ -16,9 +16,7 @@ const least_crossing = 0.01
 pub data Mirror { origin: Point, along: Point, stretch: Stretch, reflect: F64 }
 
 // Returns how far a place is along the mirror's line, and how far out from it.
-pub fn Mirror.local(self, place: Point) -> Point {
-  vec2(@along.dot(place - @origin), @along.cross(place - @origin))
-}
+pub fn Mirror.local(self, place: Point) -> Point { in_axes_of(@along, place - @origin) }
 
 pub fn Mirror.place_of(self, local: Point) -> Point { @origin + local.rotate(@along) }
 

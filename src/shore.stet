@@ -21,6 +21,10 @@ pub fn Shore.of(pieces: [Piece]) -> Shore {
   Shore { sides: pieces.flat_map(piece => piece.sides()), mirrors: mirrors_of(pieces) }
 }
 
+pub fn Shore.sides_near(self, place: Point, meters: F64) -> List<Segment> {
+  @sides.filter(side => side.distance_to(place) <= meters)
+}
+
 // Returns whether a wave can go straight from one place on the water to another.
 pub fn Shore.is_clear(self, from: Point, to: Point) -> Bool {
   way = Segment { from, to }

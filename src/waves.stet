@@ -31,7 +31,6 @@ pub fn group_speed(wavenumber: F64) -> F64 { (gravity / wavenumber).sqrt() / 2.0
 pub fn Band.fastest(self) -> F64 { group_speed(@lowest) }
 pub fn Band.slowest(self) -> F64 { group_speed(@highest) }
 pub fn Band.shortest_period(self) -> F64 { tau / (gravity * @highest).sqrt() }
-pub fn Band.shortest_wave(self) -> F64 { tau / @highest }
 
 // A train at one age, in the form that the inner loops need.
 pub data Rings { spread: F32, strength: F32, lowest: F32, per_highest: F32, core_squared: F32 }
