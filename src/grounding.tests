@@ -136,7 +136,7 @@ fn expect_speck_grounds(given: Boat, time: F64, part: u8) {
   rock = speck(place - vec2(0.0003, 0.0003))
   touch = aground([given], [rock], 1e4)
 
-  // README.md says that the time is found to 0.01 s, and that a graze may go either way.
+  // NOTES.md says that the time is found to 0.01 s, and README.md that a graze may go either way.
   expect (touch is some(first) and first.time <= time + 0.01) or only_grazes(given, place, time)
   found = touch else return
 
